@@ -1,0 +1,205 @@
+// Reads what the auctioneer says. README.md describes the notation.
+import scan { Scanner }
+import unicode
+import ./scale { Lot }
+
+pub type Beats = Int where it >= 1
+
+pub data Note { lot: Lot, beats: Beats }
+pub type Step = play(Note) | breathe
+
+pub type Call =
+  | row(List<Step>)
+  | going
+  | sold(lot: Lot?, buyer: Text)  // The lot is none if he doesn't name one.
+  | card(Text)
+  | key
+
+pub data Said { line: Int, call: Call }
+
+// The names of the lots, in lower case and from low to high.
+pub type Lots = List<Text> where 1 <= it.size <= scale.max_lots
+
+pub data Script { lots: Lots, calls: List<Said> }
+
+// What's wrong with a script, in words for its author.
+pub data Mistake { line: Int, message: Text }
+
+const articles: List<Text> = ["a", "an", "the"]
+const keywords: List<Text> = ["lots", "going", "once", "twice", "sold", "gone", "to", "key"]
+const honorifics: List<Text> = ["mr", "mrs", "ms", "dr", "rev", "st"]
+const lots_come_first = "he has to list the lots first, as in: Lots: wardrobe, bed, clock"
+
+pub fn parse(text: Str) -> Script {
+  var lots: Lots? = none, calls = List<Said>()
+  for index, words in text.trim_prefix("\u{feff}").lines() {
+    var line = Line { number: index + 1, scanner: scan.new(words) }
+    while line.start_sentence() {
+      if lots is some(names) {
+        calls.push(Said { line: line.number, call: line.read_call(names) })
+      } else {
+        lots = line.read_lots()
+      }
+    }
+  }
+
+  Script { lots: lots else fail Mistake { line: 1, message: lots_come_first }, calls }
+}
+
+fn is_word_char(c: Char) -> Bool {
+  unicode.is_letter(c)
+    or unicode.is_digit(c)
+    or c is '_' | '\'' | '’'
+    or unicode.category(c) is :nonspacing_mark | :spacing_mark
+}
+
+fn is_dash(c: Char) -> Bool { c is '-' | '–' | '—' }
+fn is_stop(c: Char) -> Bool { c is '.' | '!' | '?' | ';' | '…' }
+fn is_quote(c: Char) -> Bool { c is '"' | '“' | '”' }
+
+// One line of a script, and how far it's been read.
+type Line { number: Int, scanner: Scanner }
+
+fn Line.mistake(self, message: Str) -> Mistake { Mistake { line: @number, message } }
+
+fn Line.skip_spaces(edit self) { _ = @scanner.eat_chars_while(c => c.is_space()) }
+
+// Returns the next character that isn't a space, or none at a comment or the line's end.
+fn Line.peek(edit self) -> Char? {
+  @skip_spaces()
+  next = try @scanner.peek()
+  if next == '#' { none } else { next }
+}
+
+fn Line.eat_comma(edit self) -> Bool { @peek() == ',' and @scanner.eat(",") }
+
+// Returns the next word in lower case, or "" if something else is next.
+fn Line.read_word(edit self) -> Text {
+  @skip_spaces()
+  unicode.nfc(unicode.lower(@scanner.eat_chars_while(is_word_char)))
+}
+
+fn Line.peek_word(self) -> Text {
+  var ahead = copy self
+  ahead.read_word()
+}
+
+// Reads the next word only if it's one of these.
+fn Line.eat_word(edit self, words: [Text]) -> Bool {
+  words.has(@peek_word()) and not @read_word().is_empty()
+}
+
+// Skips the punctuation between sentences, and returns whether the line has another.
+fn Line.start_sentence(edit self) -> Bool {
+  _ = @scanner.eat_chars_while(c => c.is_space() or is_stop(c))
+  @peek() is not none
+}
+
+fn Line.is_sentence_over(edit self) -> Bool {
+  next = @peek() else return true
+  is_stop(next) or is_quote(next)
+}
+
+fn Line.read_name(edit self) -> Text {
+  name = @read_word()
+  if not name.is_empty() { return name }
+  next = @peek() else fail @mistake("expected the name of a lot")
+  fail @mistake("expected the name of a lot, but found '{next}'")
+}
+
+fn Line.read_lot(edit self, lots: Lots) -> Lot {
+  name = @read_name()
+  lots.find(name) else fail @mistake("there's no {name} among the lots")
+}
+
+fn Line.read_lots(edit self) -> Lots {
+  if not @eat_word(["lots"]) { fail @mistake(lots_come_first) }
+  _ = @peek() == ':' and @scanner.eat(":")
+
+  var names = List<Text>()
+  while not @is_sentence_over() {
+    if @eat_comma() or @eat_word(articles) or @eat_word(["and"]) { continue }
+    name = @read_name()
+    if keywords.has(name) {
+      fail @mistake("'{name}' is part of his patter, so it can't be a lot")
+    }
+
+    if names.has(name) { fail @mistake("the {name} is listed twice") }
+    if names.size == scale.max_lots {
+      fail @mistake("the piano has notes for only {scale.max_lots} lots")
+    }
+
+    names.push(name)
+  }
+
+  Lots.of(names) else fail @mistake("there are no lots in the list")
+}
+
+fn Line.read_call(edit self, lots: Lots) -> Call {
+  if @peek() is some(next) and is_quote(next) { return @read_card() }
+  if @eat_word(["sold", "gone"]) { return @read_sale(lots) }
+  if @eat_word(["lots"]) { fail @mistake("he has listed the lots already") }
+  if @eat_word(["going"]) {
+    _ = @eat_word(["once", "twice"])
+    _ = @eat_comma()
+    return :going
+  }
+
+  if @eat_word(["key"]) {
+    _ = @eat_comma()
+    return :key
+  }
+
+  :row(@read_row(lots))
+}
+
+// A row ends with its sentence, or where he says something that isn't part of a tune.
+fn Line.read_row(edit self, lots: Lots) -> List<Step> {
+  var steps = List<Step>()
+  while not @is_sentence_over() and @peek_word() is not "going" | "sold" | "gone" | "key" {
+    if @eat_comma() {
+      steps.push(:breathe)
+    } else if @peek() is some(next) and is_dash(next) {
+      fail @mistake("a dash has to follow the note that it holds")
+    } else {
+      lot = @read_lot(lots)
+      dashes = @scanner.eat_chars_while(c => c.is_space() or is_dash(c)).char_list().count(is_dash)
+      steps.push(:play(Note { lot, beats: 1 + dashes }))
+    }
+  }
+
+  steps
+}
+
+// Reads what follows "Sold", as in "Sold, the lamp, to Mrs. Pike!". All of it is optional.
+fn Line.read_sale(edit self, lots: Lots) -> Call {
+  _ = @eat_comma() or (@peek() == ':' and @scanner.eat(":"))
+  is_named = @eat_word(articles) or not (@is_sentence_over() or @peek_word() == "to")
+  lot: Lot? = if is_named { @read_lot(lots) } else { none }
+  _ = @eat_comma()
+  buyer = if @eat_word(["to"]) { @read_buyer() } else { "" }
+  if not @is_sentence_over() {
+    fail @mistake("a sale has to end its sentence, as in: Sold, the lamp!")
+  }
+
+  :sold(lot, buyer)
+}
+
+fn Line.read_buyer(edit self) -> Text {
+  start = @scanner.offset()
+  while not @is_sentence_over() {
+    word = @read_word()
+    if word.is_empty() { _ = @scanner.next() }
+    if honorifics.has(word) { _ = @scanner.eat(".") }
+  }
+
+  unicode.words(@scanner.text_since(start)).join(" ")
+}
+
+fn Line.read_card(edit self) -> Call {
+  _ = @scanner.next()
+  words = unicode.words(@scanner.eat_chars_while(c => not is_quote(c)))
+  if @scanner.next() is none { fail @mistake("a title card has no closing quote") }
+  if words.is_empty() { fail @mistake("a title card has no words") }
+  :card(words.join(" "))
+}

@@ -1,0 +1,70 @@
+fn calls(text: Str) -> List<Call> {
+  parse("Lots: wardrobe, bed, lamp.\n{text}").calls.map(said => said.call)
+}
+
+fn play(lot: Lot, beats: Beats = 1) -> Step { :play(Note { lot, beats }) }
+
+fn complaint(text: Str) -> Text {
+  _ = parse(text) catch Mistake(mistake) { return "{mistake.line}: {mistake.message}" }
+  "none"
+}
+
+test "the lots are listed first" {
+  expect parse("Lots: wardrobe, bed, lamp").lots == ["wardrobe", "bed", "lamp"]
+  expect parse("\u{feff}# Hush.\r\n\r\nLOTS a Bed and an Étagère!").lots == ["bed", "étagère"]
+}
+
+test "a row has notes, dashes to hold and commas to breathe" {
+  expect calls("lamp bed - -, Wardrobe—") == [:row([play(2), play(1, 3), :breathe, play(0, 2)])]
+  expect calls("lamp. bed # lamp\n, bed")
+    == [:row([play(2)]), :row([play(1)]), :row([:breathe, play(1)])]
+}
+
+test "commas in the rest of his patter aren't breaths" {
+  expect calls("lamp going once, going twice, sold! Key, bed")
+    == [:row([play(2)]), :going, :going, :sold(none, ""), :key, :row([play(1)])]
+}
+
+test "a sale may name its lot and its buyer" {
+  expect calls(each("Sold lamp", "Sold, the lamp!", "Gone: lamp.")) == [:sold(2, "")]
+  expect calls("Sold to No  9 # hm") == [:sold(none, "No 9")]
+  expect calls("Sold, the bed, to Mrs. Pike-Jones. Going") == [:sold(1, "Mrs. Pike-Jones"), :going]
+}
+
+test "words in quotes are a title card" {
+  expect calls("bed \"Lot #9.  Sold?\" “Oh.”")
+    == [:row([play(1)]), :card("Lot #9. Sold?"), :card("Oh.")]
+}
+
+test "a mistake says where it is and what's wrong" {
+  expect complaint(each("", "lamp bed")) == "1: {lots_come_first}"
+  expect complaint("Lots:") == "1: there are no lots in the list"
+  expect complaint("Lots: bed, Bed") == "1: the bed is listed twice"
+  expect complaint("Lots: key") == "1: 'key' is part of his patter, so it can't be a lot"
+  expect complaint("Lots: bed\nLots: lamp") == "2: he has listed the lots already"
+  expect complaint("Lots: bed\n\nbed sofa") == "3: there's no sofa among the lots"
+  expect complaint("Lots: bed\nbed * bed") == "2: expected the name of a lot, but found '*'"
+  expect complaint("Lots: bed\nSold the") == "2: expected the name of a lot"
+  expect complaint("Lots: bed\nbed, -") == "2: a dash has to follow the note that it holds"
+  expect complaint("Lots: bed\nSold bed bed")
+    == "2: a sale has to end its sentence, as in: Sold, the lamp!"
+  expect complaint("Lots: bed\n\"Oh") == "2: a title card has no closing quote"
+  expect complaint("Lots: bed\n\" \"") == "2: a title card has no words"
+}
+
+test "there can be as many lots as the piano has notes" {
+  names = List.filled_by(53, i => "crate{i}")
+  expect parse("Lots: {names[..52].join(", ")}").lots.size == 52
+  expect complaint("Lots: {names.join(", ")}") == "1: the piano has notes for only 52 lots"
+}
+
+const fragments: List<Text> = [
+  "bed", "lamp", " ", " ", "\n", ",", "-", ".", "\"", "#", ":", "é", "*", " going ", " sold ",
+  " to ", " the ", " key ", " Mr",
+]
+
+test "any jumble of patter is read or refused" (picks: List<u8>, noise: Text) {
+  jumble = picks.map(pick => fragments[Int(pick) % fragments.size]).join("")
+  _ = complaint("Lots: bed, lamp\n{jumble}{noise}")
+  _ = complaint("Lots{jumble}{noise}")
+}
