@@ -1,0 +1,138 @@
+// Conducts the sale that a script describes. The result is one list of timed cues, which is all
+// that the sound and the score are made from.
+import ./patter { Call, Lots, Mistake, Note, Script, Step }
+import ./scale { Lot }
+
+pub const samples_per_second = 44_100
+
+// A WAV's sizes have 32 bits, so this is as many 16-bit samples as it holds: about 13.5 hours.
+pub const max_samples = 2_147_483_629
+
+pub type Samples = Int where 0 <= it <= max_samples
+
+// How many times he has repeated the latest row. At this limit a beat lasts a hundredth of a
+// second, which is about the shortest sound that has a pitch.
+const max_goings = 291
+pub type Goings = Int where 0 <= it <= max_goings
+
+// What the notes that follow are. A heading takes no time.
+pub type Heading = lots | row | going(Goings)
+
+pub type Event =
+  | heading(Heading)
+  | note(Note)
+  | hole(Note)  // The rest that a sold note leaves.
+  | breath
+  | gavel(lot: Lot?, buyer: Text)  // With no lot, it falls on the empty room.
+  | card(Text)
+  | key
+  | end  // The last echo dies away.
+
+pub data Cue { start: Samples, length: Samples, event: Event }
+
+pub type Sale {
+  pub readonly lots: Lots,
+  pub readonly cues: List<Cue> = [],
+  pub readonly length: Samples = 0,
+  sold: List<Lot> = [],
+}
+
+table Refusal     | message: Str {
+  no_row          | "there's no row yet for \"Going\" to repeat"
+  too_fast        | "he can't go any faster, so write the row again to slow him down"
+  already_sold    | "that lot is sold already"
+  nothing_offered | "say which lot is sold, since no unsold one is in the latest row"
+  too_long        | "the sale is longer than a WAV can hold, which is about 13 hours"
+}
+
+fn milliseconds(count: Int) -> Int { count * samples_per_second / 1000 }
+
+pub fn beats_per_minute(goings: Goings) -> Int { 180 + 20 * goings }
+
+fn beat_length(goings: Goings) -> Samples { 60 * samples_per_second / beats_per_minute(goings) }
+
+// A card stays up for long enough to be read.
+fn card_length(words: Str) -> Int { milliseconds(1000 + 40 * words.char_count()) }
+
+fn Sale.add(edit self, length: Int, take event: Event) {
+  require length >= 0
+
+  if length > max_samples - @length { fail Refusal.too_long }
+  @cues.push(Cue { start: @length, length, event })
+  @length += length
+}
+
+fn Sale.play_step(edit self, step: Step, beat: Samples) {
+  match step {
+    :breathe => @add(beat, :breath)
+    :play(note) => {
+      length = note.beats.checked_mul(beat) else fail Refusal.too_long
+      @add(length, if @sold.has(note.lot) { :hole(note) } else { :note(note) })
+    }
+  }
+}
+
+fn Sale.play(edit self, heading: Heading, row: [Step]) {
+  beat = beat_length(if heading is :going(goings) { goings } else { 0 })
+  @add(0, :heading(heading))
+  for step in row { @play_step(step, beat) }
+}
+
+// Each lot sounds once as he lists it.
+fn Sale.list_lots(edit self) {
+  row = List.filled_by(@lots.size, lot => Step.play(Note { lot, beats: 1 }))
+  @play(:lots, row + [:breathe])
+}
+
+// The lot that a bare "Sold" means: the last one in the row that's still in the room.
+fn Sale.lot_on_offer(self, row: [Step]) -> Lot? {
+  for step in reverse row {
+    if step is :play(note) and not @sold.has(note.lot) { return note.lot }
+  }
+
+  if @sold.size < @lots.size { fail Refusal.nothing_offered }
+  none
+}
+
+fn Sale.sell(edit self, lot: Lot?, buyer: Str) {
+  if lot is some(named) and @sold.has(named) { fail Refusal.already_sold }
+  @add(milliseconds(1500), :gavel(lot, buyer))
+  if lot is some(named) { @sold.push(named) }
+}
+
+// What the auctioneer keeps in his head: the latest row, and how often he has repeated it.
+type Auctioneer { row: List<Step> = [], goings: Goings = 0 }
+
+fn Auctioneer.say(edit self, call: Call, edit sale: Sale) {
+  match call {
+    :row(steps) => {
+      self = Auctioneer { row: steps }
+      sale.play(:row, @row)
+    }
+    :going => {
+      if @row.is_empty() { fail Refusal.no_row }
+      @goings = Goings.of(@goings + 1) else fail Refusal.too_fast
+      sale.play(:going(@goings), @row)
+    }
+    :sold(lot, buyer) => sale.sell(lot else sale.lot_on_offer(@row), buyer)
+    :card(words) => sale.add(card_length(words), :card(words))
+    :key => sale.add(milliseconds(3200), :key)
+  }
+}
+
+pub fn conduct(script: Script) -> Sale {
+  var sale = Sale { lots: script.lots }, auctioneer = Auctioneer {}, line = 1
+  {
+    sale.list_lots()
+    for said in script.calls {
+      line = said.line
+      auctioneer.say(said.call, edit sale)
+    }
+
+    sale.add(milliseconds(2500), :end)
+  } catch refusal {
+    fail Mistake { line, message: refusal.message }
+  }
+
+  sale
+}

@@ -1,0 +1,95 @@
+fn sale_of(text: Str) -> Sale { conduct(patter.parse("Lots: bed, chair, lamp.\n{text}")) }
+
+// Spells out the cues between the list of lots and the end, with holes in parentheses.
+fn heard(text: Str) -> Text {
+  sale = sale_of(text)
+  sale.cues[5..sale.cues.size - 1].filter_map(cue => spell(sale, cue)).join(" ")
+}
+
+fn spell(sale: Sale, cue: Cue) -> Text? {
+  match cue.event {
+    :note(note) => "{sale.lots[note.lot]}:{cue.length}"
+    :hole(note) => "({sale.lots[note.lot]}):{cue.length}"
+    :breath => ",:{cue.length}"
+    :gavel(some(lot), _) => "SOLD:{sale.lots[lot]}"
+    :gavel(none, _) => "SOLD"
+    :key => "KEY"
+    :heading(_) | :card(_) | :end => none
+  }
+}
+
+fn refusal(text: Str) -> (Int, Text)? {
+  _ = sale_of(text) catch Mistake(mistake) { return (mistake.line, mistake.message) }
+  none
+}
+
+test "each lot sounds once as he lists it" {
+  sale = sale_of("")
+  expect sale.cues.filter_map(cue => spell(sale, cue))
+    == ["bed:14700", "chair:14700", "lamp:14700", ",:14700"]
+}
+
+test "Going repeats the row faster each time, and a new row starts slow" {
+  expect heard("lamp -, going, going. bed")
+    == "lamp:29400 ,:14700 lamp:26460 ,:13230 lamp:24054 ,:12027 bed:14700"
+}
+
+test "a sold note leaves a rest of its own length" {
+  expect heard("lamp - - bed. Sold lamp. lamp - - bed. Going")
+    == "lamp:44100 bed:14700 SOLD:lamp (lamp):44100 bed:14700 (lamp):39690 bed:13230"
+}
+
+test "a bare Sold works back through the row, and then falls on the empty room" {
+  expect heard("chair lamp bed. Sold. Sold. Sold. Sold. Key")
+    == "chair:14700 lamp:14700 bed:14700 SOLD:bed SOLD:lamp SOLD:chair SOLD KEY"
+}
+
+test "he can't say what makes no sense" {
+  expect refusal("Going") == (2, Refusal.no_row.message)
+  expect refusal("Sold bed\nSold bed") == (3, Refusal.already_sold.message)
+  expect refusal(each("Sold", "bed. Sold. Sold")) == (2, Refusal.nothing_offered.message)
+}
+
+test "a beat can't shrink to a click, and a sale has to fit in a WAV" {
+  expect heard("bed{" going".repeat(291)}").ends_with("bed:442 bed:441")
+  expect refusal("bed{" going".repeat(292)}") == (2, Refusal.too_fast.message)
+  expect sale_of("bed{"-".repeat(146_074)}").length > max_samples - 14_700
+  expect refusal("bed{"-".repeat(146_076)}") == (2, Refusal.too_long.message)
+}
+
+type Piece = bed | chair | lamp
+type Holds = Int where 0 <= it <= 3
+type Remark = tune(first: (Piece, Holds), rest: List<(Piece, Holds)>) | going | sold(Piece)
+
+test "a sale agrees with a plain model" (remarks: List<Remark>) {
+  var text = "", expected = List<Text>(), gone = Set<Piece>()
+  var tune = List<(Piece, Holds)>(), tempo = 180
+  for remark in remarks {
+    match remark {
+      :tune(first, rest) => {
+        tune = [first] + rest
+        tempo = 180
+        text += "{tune.map(((piece, holds)) => "{piece.name}{"-".repeat(holds)}").join(" ")}\n"
+      }
+      :going => {
+        if tune.is_empty() { continue }
+        tempo += 20
+        text += "Going.\n"
+      }
+      :sold(piece) => {
+        if gone.has(piece) { continue }
+        gone.add(piece)
+        text += "Sold, the {piece.name}!\n"
+        expected.push("SOLD:{piece.name}")
+        continue
+      }
+    }
+
+    for (piece, holds) in tune {
+      name: Text = if gone.has(piece) { "({piece.name})" } else { piece.name }
+      expected.push("{name}:{(1 + holds) * (44_100 * 60 / tempo)}")
+    }
+  }
+
+  expect heard(text) == expected.join(" ")
+}
