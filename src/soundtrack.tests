@@ -1,0 +1,55 @@
+import math { tau }
+import ./patter
+
+fn sale_of(text: Str) -> Sale { sale.conduct(patter.parse(text)) }
+
+// Reads back the levels in a sale's WAV, from -1 to 1.
+fn record(sale: Sale, seed: u64 = 1) -> List<F64> {
+  var bytes = List<u8>()
+  write(sale, seed, piece => bytes.extend(piece))
+  expect bytes.le32(40) == u32(bytes.size - 44)
+  bytes[44..].chunks(2).map(pair => F64(i16.wrap(Int(pair[0]) + 256 * Int(pair[1]))) / 32_768.0)
+}
+
+fn during(levels: [F64], cue: Cue) -> [F64] { levels[cue.start..cue.start + cue.length] }
+
+// How loud one pitch is in these levels.
+fn strength(levels: [F64], hertz: F64) -> F64 {
+  var x = 0.0, y = 0.0
+  for at, level in levels {
+    angle = tau * hertz * F64(at) / 44_100.0
+    x += level * angle.cos()
+    y += level * angle.sin()
+  }
+
+  x.hypot(y) / F64(levels.size)
+}
+
+const five_lots = "Lots: wardrobe, bed, clock, chair, lamp.\n"
+const five_pitches = [220.0, 246.9, 261.6, 293.7, 329.6]
+
+test "each note is heard at its own time and pitch" {
+  sale = sale_of("{five_lots}lamp bed - clock, wardrobe chair. Going. Sold bed. Going")
+  levels = record(sale)
+  expect levels.size == sale.length
+  for cue in sale.cues {
+    :note(note) = cue.event else continue
+    expect five_pitches.find_max_by(hertz => strength(during(levels, cue), hertz)) == note.lot
+  }
+}
+
+test "nothing is played in a hole" {
+  sale = sale_of("{five_lots}Sold bed. lamp bed - lamp")
+  piano = Piano(5, 1)
+  expect sale.cues.count(cue => cue.event is :hole(_)) == 1
+  for cue in sale.cues {
+    expect sound_of(cue, piano).size <= cue.length
+    if cue.event is :hole(_) { expect sound_of(cue, piano).is_empty() }
+  }
+}
+
+test "the seed decides how the piano wavers" {
+  sale = sale_of("Lots: bed")
+  expect record(sale, 7) == record(sale, 7)
+  expect record(sale, 7) != record(sale, 8)
+}
