@@ -1,4 +1,6 @@
 // Performs a sale's cues, one after another, as a WAV.
+import random
+import ./effects
 import ./piano { Piano }
 import ./sale { Cue, Sale }
 import ./wav
@@ -6,10 +8,13 @@ import ./wav
 const piece_bytes = 65_536
 
 // What a cue adds to the room. It may end before the cue does, and the rest is silence.
-fn sound_of(cue: Cue, piano: Piano) -> List<F64> {
+fn sound_of(cue: Cue, piano: Piano, seed: u64) -> List<F64> {
+  var rng = random.stream(seed, cue.start)
   match cue.event {
     :note(note) => piano.play(note.lot, cue.start, cue.length)
-    :hole(_) | :breath | :heading(_) | :card(_) | :end | :gavel(_, _) | :key => []
+    :gavel(_, _) => effects.gavel(edit rng)
+    :key => effects.door_key(edit rng)
+    :hole(_) | :breath | :heading(_) | :card(_) | :end => []
   }
 }
 
@@ -18,7 +23,7 @@ pub fn write<E>(sale: Sale, seed: u64, add: fn([u8]) fails E) {
   piano = Piano(sale.lots.size, seed)
   var bytes = wav.header(sale.length)
   for cue in sale.cues {
-    sound = sound_of(cue, piano)
+    sound = sound_of(cue, piano, seed)
     for at in 0..cue.length {
       wav.put_sample(edit bytes, if at < sound.size { sound[at] } else { 0.0 })
       if bytes.size >= piece_bytes {

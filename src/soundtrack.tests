@@ -38,13 +38,13 @@ test "each note is heard at its own time and pitch" {
   }
 }
 
-test "nothing is played in a hole" {
-  sale = sale_of("{five_lots}Sold bed. lamp bed - lamp")
+test "nothing is played in a hole, and each sound fits in its cue" {
+  sale = sale_of("{five_lots}Sold bed. lamp bed - lamp. Key")
   piano = Piano(5, 1)
   expect sale.cues.count(cue => cue.event is :hole(_)) == 1
   for cue in sale.cues {
-    expect sound_of(cue, piano).size <= cue.length
-    if cue.event is :hole(_) { expect sound_of(cue, piano).is_empty() }
+    expect sound_of(cue, piano, 1).size <= cue.length
+    if cue.event is :hole(_) { expect sound_of(cue, piano, 1).is_empty() }
   }
 }
 
