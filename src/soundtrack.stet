@@ -2,7 +2,9 @@
 import random
 import ./effects
 import ./piano { Piano }
+import ./room { Room }
 import ./sale { Cue, Sale }
+import ./signal
 import ./wav
 
 const piece_bytes = 65_536
@@ -20,12 +22,28 @@ fn sound_of(cue: Cue, piano: Piano, seed: u64) -> List<F64> {
 
 // Passes the WAV to `add` in pieces, since a long one wouldn't fit in memory.
 pub fn write<E>(sale: Sale, seed: u64, add: fn([u8]) fails E) {
-  piano = Piano(sale.lots.size, seed)
-  var bytes = wav.header(sale.length)
+  lots = sale.lots.size
+  piano = Piano(lots, seed)
+  lift = signal.samples(effects.gavel_lift)
+  var bytes = wav.header(sale.length), sold = 0, saleroom = Room(room.echo_after(sold, lots))
   for cue in sale.cues {
     sound = sound_of(cue, piano, seed)
     for at in 0..cue.length {
-      wav.put_sample(edit bytes, if at < sound.size { sound[at] } else { 0.0 })
+      // The room is hushed while he raises the gavel, and it lands in a new and emptier one. So not
+      // even the echo of a note outlives its sale.
+      if at == lift and cue.event is :gavel(lot, _) {
+        if lot is not none { sold += 1 }
+        saleroom = Room(room.echo_after(sold, lots))
+      }
+
+      volume = match cue.event {
+        :gavel(_, _) if at < lift => signal.fade_out(lift - at, lift)
+        :end => signal.fade_out(cue.length - at, cue.length / 2)
+        else => 1.0
+      }
+
+      played = if at < sound.size { sound[at] } else { 0.0 }
+      wav.put_sample(edit bytes, volume * saleroom.hear(played))
       if bytes.size >= piece_bytes {
         add(bytes)
         bytes.clear()

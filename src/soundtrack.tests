@@ -53,3 +53,37 @@ test "the seed decides how the piano wavers" {
   expect record(sale, 7) == record(sale, 7)
   expect record(sale, 7) != record(sale, 8)
 }
+
+fn loudness(levels: [F64]) -> F64 {
+  (levels.sum(level => level * level) / F64(levels.size)).sqrt()
+}
+
+test "not even the echo of a sold note is heard after the gavel" {
+  ending = "Sold lamp. lamp - bed lamp"
+  played = sale_of("{five_lots}Sold chair. Sold clock. lamp lamp. {ending}")
+  unplayed = sale_of("{five_lots}Sold chair. Sold clock. , ,. {ending}")
+  gavel = played.cues.last_where(cue => cue.event is :gavel(_, _)) else panic("there's a gavel")
+  lands = gavel.start + signal.samples(effects.gavel_lift)
+  (with_lamp, without_lamp) = (record(played), record(unplayed))
+  expect with_lamp[..lands] != without_lamp[..lands]
+  expect with_lamp[lands..] == without_lamp[lands..]
+}
+
+test "each gavel rings on for longer than the last" {
+  sale = sale_of("{five_lots}wardrobe bed clock chair lamp. {"Sold. ".repeat(5)}")
+  levels = record(sale)
+  gavels = sale.cues.filter(cue => cue.event is :gavel(_, _))
+  tails = gavels.map(cue => loudness(during(levels, cue)[signal.samples(0.8)..]))
+  expect tails.size == 5
+  for i in 1..5 { expect tails[i] > 1.2 * tails[i - 1] }
+}
+
+test "the echo doesn't fill in a hole, even in a nearly empty room" {
+  kept = each("wardrobe", "bed", "clock", "chair", "lamp")
+  others = ["wardrobe", "bed", "clock", "chair", "lamp"].filter(name => name != kept)
+  sale = sale_of("{five_lots}{others.map(name => "Sold {name}.").join("")} {kept} {others[0]}")
+  levels = record(sale)
+  [.., note, hole, _] = sale.cues else panic("the row ends the sale")
+  expect hole.event is :hole(_)
+  expect loudness(during(levels, hole)) < 0.6 * loudness(during(levels, note))
+}
