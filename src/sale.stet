@@ -2,6 +2,7 @@
 // that the sound and the score are made from.
 import ./patter { Call, Lots, Mistake, Note, Script, Step }
 import ./scale { Lot }
+import ./suspicions
 
 pub const samples_per_second = 44_100
 
@@ -100,6 +101,14 @@ fn Sale.sell(edit self, lot: Lot?, buyer: Str) {
   if lot is some(named) { @sold.push(named) }
 }
 
+fn Sale.show_card(edit self, words: Str) { @add(card_length(words), :card(words)) }
+
+// If the gavel has just fallen on a lot, he may have something to say about it.
+fn Sale.voice_suspicion(edit self) {
+  some(Cue { event: :gavel(some(lot), _), .. }) = @cues.last() else return
+  if suspicions.remark(@lots[lot], @sold.size, @lots.size) is some(words) { @show_card(words) }
+}
+
 // What the auctioneer keeps in his head: the latest row, and how often he has repeated it.
 type Auctioneer { row: List<Step> = [], goings: Goings = 0 }
 
@@ -115,7 +124,7 @@ fn Auctioneer.say(edit self, call: Call, edit sale: Sale) {
       sale.play(:going(@goings), @row)
     }
     :sold(lot, buyer) => sale.sell(lot else sale.lot_on_offer(@row), buyer)
-    :card(words) => sale.add(card_length(words), :card(words))
+    :card(words) => sale.show_card(words)
     :key => sale.add(milliseconds(3200), :key)
   }
 }
@@ -126,9 +135,13 @@ pub fn conduct(script: Script) -> Sale {
     sale.list_lots()
     for said in script.calls {
       line = said.line
+
+      // A card that's written right after a sale takes the place of his own remark.
+      if said.call is not :card(_) { sale.voice_suspicion() }
       auctioneer.say(said.call, edit sale)
     }
 
+    sale.voice_suspicion()
     sale.add(milliseconds(2500), :end)
   } catch refusal {
     fail Mistake { line, message: refusal.message }

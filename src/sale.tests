@@ -93,3 +93,21 @@ test "a sale agrees with a plain model" (remarks: List<Remark>) {
 
   expect heard(text) == expected.join(" ")
 }
+
+fn cards(text: Str) -> List<Text> {
+  sale_of(text).cues.filter_map(cue => if cue.event is :card(words) { some(words) } else { none })
+}
+
+test "a title card interrupts after a sale, unless the script has its own" {
+  expect cards("lamp. Sold") == ["Curious. I have one just like it."]
+  expect cards("Sold bed. \"Pity.\" Sold chair. lamp") == ["Pity.", "Mine has one short leg, too."]
+}
+
+const sample: [u8] = embed "../samples/house-clearance.txt"
+
+test "the sample ends with only the gavel and his door key" {
+  sale = conduct(patter.parse(sample.utf8_lossy()))
+  last_note = sale.cues.find_last_where(cue => cue.event is :note(_)) else panic("there are notes")
+  ending = sale.cues[last_note + 1..].filter(cue => cue.event is not :hole(_) | :breath)
+  expect ending.filter_map(cue => spell(sale, cue)) == ["SOLD:bed", "SOLD", "KEY"]
+}
