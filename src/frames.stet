@@ -1,0 +1,67 @@
+// Cuts a sale's cues into frames of film.
+import ./sale { Cue }
+
+// A frame shows the cues from `first` up to `end`. They're a stretch of tune, or else just one cue.
+pub data Frame { first: Size, end: Size }
+
+// A frame has more only if they're all one note's.
+const max_beats = 8
+
+// Looking further would make a very long row slow to cut.
+const lookahead = 48
+
+// Returns none for a cue that isn't part of a tune.
+pub fn beats(cue: Cue) -> Int? {
+  match cue.event {
+    :note(note) | :hole(note) => note.beats
+    :breath => 1
+    :heading(_) | :gavel(_, _) | :card(_) | :key | :end => none
+  }
+}
+
+// The beats of each cue in the phrase that these begin with. A phrase ends with its breaths.
+fn phrase(cues: [Cue]) -> List<Int> {
+  var lengths = List<Int>(), has_breathed = false
+  for cue in cues.first_items(lookahead) {
+    if has_breathed and cue.event is not :breath { break }
+    lengths.push(beats(cue) else break)
+    has_breathed = cue.event is :breath
+  }
+
+  lengths
+}
+
+// How many of a phrase's cues go in its first frame. Its frames are kept about equally full, so
+// twelve beats are cut as six and six.
+fn first_share(lengths: [Int]) -> Size {
+  total = lengths.sum()
+  if total <= max_beats { return lengths.size }
+  share = total.ceil_div(total.ceil_div(max_beats))
+  var used = 0
+  for index, length in lengths {
+    used += length
+    if used > max_beats { return max(index, 1) }
+    if used >= share { return index + 1 }
+  }
+
+  lengths.size
+}
+
+// How many of these cues the next frame shows. A heading shares the frame of the notes after it.
+fn frame_size(cues: [Cue]) -> Size {
+  require not cues.is_empty()
+
+  if cues[0].event is :heading(_) { return 1 + first_share(phrase(cues[1..])) }
+  if beats(cues[0]) is none { 1 } else { first_share(phrase(cues)) }
+}
+
+pub fn cut(cues: [Cue]) -> List<Frame> {
+  var frames = List<Frame>(), first = 0
+  while first < cues.size {
+    end = first + frame_size(cues[first..])
+    frames.push(Frame { first, end })
+    first = end
+  }
+
+  frames
+}
