@@ -5,7 +5,7 @@ import ./sale { Cue }
 pub data Frame { first: Size, end: Size }
 
 // A frame has more only if they're all one note's.
-const max_beats = 8
+pub const max_beats = 8
 
 // Looking further would make a very long row slow to cut.
 const lookahead = 48

@@ -4,16 +4,26 @@ import io
 import system
 import ./patter
 import ./sale
+import ./score
 import ./soundtrack
 
-// Turns an auctioneer's patter into music for a cinema piano.
+// Turns an auctioneer's patter into music for a cinema piano, and a score. With neither --wav nor
+// --svg, it saves sale.wav and sale.svg.
 data Options {
   script: cli.FileOrDash,  // what he says, or - for standard input
-  wav: cli.FileOrDash,     // where to save the sound, or - to print it
+  wav: cli.FileOrDash?,    // where to save the sound, or - to print it
+  svg: cli.FileOrDash?,    // where to save the score, or - to print it
   seed: u64 = 1927,        // chooses how the piano wavers
 }
 
-Options is cli.Cli { script as "SCRIPT", wav as "--wav FILE", seed as "--seed N" }
+Options is cli.Cli {
+  script as "SCRIPT", wav as "--wav FILE", svg as "--svg FILE", seed as "--seed N"
+}
+
+type Format = wav | svg
+
+// A file to make. With no path, it's printed.
+data Output { format: Format, path: Path? }
 
 // The ways that a run can fail. Each one holds the message for the user.
 type Failure = bad_script(Text) | bad_files(Text) | write_failed(Text)
@@ -31,17 +41,42 @@ fn is_same_file(first: Path?, second: Path?) -> Bool {
   io.is_same_file(a, b) catch e { fail Failure.bad_files("{e}") }
 }
 
+fn outputs(options: Options) -> List<Output> {
+  if options.wav is none and options.svg is none {
+    return [Output { format: :wav, path: "sale.wav" }, Output { format: :svg, path: "sale.svg" }]
+  }
+
+  var named = List<Output>()
+  if options.wav is some(file) { named.push(Output { format: :wav, path: file.path() }) }
+  if options.svg is some(file) { named.push(Output { format: :svg, path: file.path() }) }
+  named
+}
+
+fn save(output: Output, performance: sale.Sale, seed: u64) {
+  io.save_or_print(output.path, add => match output.format {
+    :wav => soundtrack.write(performance, seed, add)
+    :svg => score.write(performance, add)
+  }) catch e {
+    fail Failure.write_failed("{e}")
+  }
+}
+
 fn run(options: Options) {
+  one_place = Failure.bad_files("the sound and the score can't go to the same place")
+  if options.wav is some(wav) and options.svg is some(svg) and wav.text() == svg.text() {
+    fail one_place
+  }
+
   performance = read_sale(options.script)
-  if is_same_file(options.script.path(), options.wav.path()) {
+  wanted = outputs(options)
+  if wanted.any(output => is_same_file(output.path, options.script.path())) {
     fail Failure.bad_files("that would overwrite the script")
   }
 
-  io.save_or_print(
-    options.wav.path(),
-    add => soundtrack.write(performance, options.seed, add),
-  ) catch e {
-    fail Failure.write_failed("{e}")
+  for index, output in wanted {
+    // Two spellings of a new file's name can only be matched once it exists.
+    if wanted[..index].any(saved => is_same_file(saved.path, output.path)) { fail one_place }
+    save(output, performance, options.seed)
   }
 }
 

@@ -38,3 +38,23 @@ test "files that can't be used" with scenarios {
     expect read_file("in") == script
   })
 }
+
+test "it saves both files unless it's asked for just one" with scenarios {
+  with_tool(() => {
+    printed = run_command("in --svg -").stdout
+    expect printed.starts_with("<svg ") and printed.ends_with("</svg>\n")
+    expect read_file_bytes("sale.wav") is none
+    expect run_command("in") == CommandResult {}
+    expect read_file("sale.svg") == printed
+    expect saved("sale.wav").starts_with("RIFF")
+  })
+}
+
+test "the score doesn't overwrite the sound" with scenarios {
+  with_tool(() => {
+    refused = failure(2, "the sound and the score can't go to the same place")
+    expect run_command("in --wav - --svg -") == refused
+    expect run_command("in --wav a --svg ./a") == refused
+    expect saved("a").starts_with("RIFF")
+  })
+}

@@ -1,0 +1,98 @@
+// Draws a stretch of tune on the saleroom's wall. Time runs to the right, each lot stands on a rail
+// at its own height, and his words run along the floor.
+import markup
+import ./frames
+import ./furniture
+import ./patter { Lots, Note }
+import ./sale { Cue, Heading }
+import ./scale { Lot }
+import ./silhouettes
+
+const tune_width = 368
+
+fn rail_height(lot: Lot, lots: Lots) -> Int {
+  if lots.size == 1 { 250 } else { 250 - min(34 * lot, 136 * lot / (lots.size - 1)) }
+}
+
+// A long list gets a rail only for each octave.
+fn rails(lots: Lots) -> List<Html> {
+  var lines = List<Html>()
+  for lot in 1..lots.size {
+    if lots.size > 14 and lot % 7 != 0 { continue }
+    lines.push("<path class=\"rail\" d=\"M0 {rail_height(lot, lots)}h400\"/>")
+  }
+
+  lines
+}
+
+fn draw_heading(heading: Heading) -> Html {
+  match heading {
+    :lots => "<text class=\"heading\" x=\"22\" y=\"35\">The lots</text>"
+    :row => draw_tempo(0)
+    :going(goings) => "<text class=\"heading\" x=\"22\" y=\"35\">Going…</text>{draw_tempo(goings)}"
+  }
+}
+
+fn draw_tempo(goings: sale.Goings) -> Html {
+  "<text class=\"tempo\" x=\"378\" y=\"32\">{sale.beats_per_minute(goings)} to the minute</text>"
+}
+
+// The part of the wall that a cue has to itself.
+data Slot { left: Int, width: Int }
+
+fn draw_note(note: Note, is_sold: Bool, lots: Lots, slot: Slot) -> Html {
+  // A very long note has a frame to itself, and its dashes are closer together than beats are.
+  beat = max(slot.width / note.beats, tune_width / frames.max_beats)
+  (x, y) = (slot.left + beat / 2, rail_height(note.lot, lots))
+  piece = silhouettes.draw(lots[note.lot], is_sold, x, y, 100 * beat / 59)
+
+  var dashes = List<Html>()
+  if note.beats > 1 {
+    spacing = F64(slot.width - beat) / F64(note.beats - 1)
+    (dash, gap) = ((0.55 * spacing).to_fixed(4), (0.45 * spacing).to_fixed(4))
+    color = if is_sold { "#f3e9cf" } else { "#1c1510" }
+    dashes.push("""
+      <path d="M{slot.left + beat} {y - 20}h{slot.width - beat}" stroke="{color}" stroke-width="6" stroke-dasharray="{dash} {gap}" stroke-dashoffset="{(-0.2 * spacing).to_fixed(4)}"/>
+      """)
+  }
+
+  word = furniture.spoken(lots[note.lot])
+  size = (F64(slot.width) / (0.5 * F64(word.char_count()))).clamp(1.0, 15.0).to_fixed(1)
+  style = if is_sold { "struck" } else { "spoken" }
+  middle = if word.char_count() > 8 { slot.left + slot.width / 2 } else { x }
+  "{piece}{dashes}<text class=\"{style}\" x=\"{middle}\" y=\"283\" font-size=\"{size}\">{word}</text>"
+}
+
+fn draw_cue(cue: Cue, lots: Lots, slot: Slot) -> Html {
+  match cue.event {
+    :heading(heading) => draw_heading(heading)
+    :note(note) => timed("note", cue, draw_note(note, false, lots, slot))
+    :hole(note) => timed("hole", cue, draw_note(note, true, lots, slot))
+    :breath => "<text class=\"comma\" x=\"{slot.left + slot.width / 2}\" y=\"226\">,</text>"
+    :gavel(_, _) | :card(_) | :key | :end => panic("that has a frame to itself")
+  }
+}
+
+// Marks a drawing with the samples of the WAV that it stands for.
+pub fn timed(kind: Str, cue: Cue, drawing: Html) -> Html {
+  "<g class=\"{kind}\" data-start=\"{cue.start}\" data-length=\"{cue.length}\">{drawing}</g>\n"
+}
+
+pub fn draw(cues: [Cue], lots: Lots) -> Html {
+  // A short phrase keeps the usual spacing, and stands in the middle.
+  beats = cues.filter_map(frames.beats).sum()
+  spaces = max(beats, 6)
+  margin = (400 - tune_width * beats / spaces) / 2
+
+  var drawings = List<Html>(), done = 0
+  for cue in cues {
+    left = tune_width * done / spaces
+    done += frames.beats(cue) else 0
+    drawings.push(draw_cue(cue, lots, Slot {
+      left: margin + left,
+      width: tune_width * done / spaces - left,
+    }))
+  }
+
+  "<use href=\"#room\"/>{rails(lots)}\n{drawings}"
+}
