@@ -29,13 +29,18 @@ pub type Event =
   | key
   | end  // The last echo dies away.
 
-pub data Cue { start: Samples, length: Samples, event: Event }
+pub data Cue {
+  start: Samples,
+  length: Samples,
+  event: Event,
+  sold: Size,  // How many lots are gone when it's over.
+}
 
 pub type Sale {
   pub readonly lots: Lots,
   pub readonly cues: List<Cue> = [],
   pub readonly length: Samples = 0,
-  sold: List<Lot> = [],
+  pub readonly sold: List<Lot> = [],  // In the order that they went.
 }
 
 table Refusal     | message: Str {
@@ -59,7 +64,8 @@ fn Sale.add(edit self, length: Int, take event: Event) {
   require length >= 0
 
   if length > max_samples - @length { fail Refusal.too_long }
-  @cues.push(Cue { start: @length, length, event })
+  if event is :gavel(some(lot), _) { @sold.push(lot) }
+  @cues.push(Cue { start: @length, length, event, sold: @sold.size })
   @length += length
 }
 
@@ -98,7 +104,6 @@ fn Sale.lot_on_offer(self, row: [Step]) -> Lot? {
 fn Sale.sell(edit self, lot: Lot?, buyer: Str) {
   if lot is some(named) and @sold.has(named) { fail Refusal.already_sold }
   @add(milliseconds(1500), :gavel(lot, buyer))
-  if lot is some(named) { @sold.push(named) }
 }
 
 fn Sale.show_card(edit self, words: Str) { @add(card_length(words), :card(words)) }

@@ -2,6 +2,7 @@
 import markup
 import ./frames { Frame }
 import ./sale { Cue, Sale, Samples }
+import ./scenes
 import ./silhouettes
 import ./stave
 
@@ -23,10 +24,14 @@ fn timecode(at: Samples) -> Text {
 }
 
 fn draw_picture(sale: Sale, frame: Frame) -> Html {
-  match sale.cues[frame.first].event {
+  cue = sale.cues[frame.first]
+  match cue.event {
     :heading(_) | :note(_) | :hole(_) | :breath =>
       stave.draw(sale.cues[frame.first..frame.end], sale.lots)
-    :gavel(_, _) | :card(_) | :key | :end => ""
+    :gavel(lot, buyer) => stave.timed("gavel", cue, scenes.gavel(sale, cue, lot, buyer))
+    :card(words) => stave.timed("card", cue, scenes.card(words))
+    :key => stave.timed("key", cue, scenes.door())
+    :end => stave.timed("end", cue, scenes.end())
   }
 }
 
@@ -56,7 +61,7 @@ fn draw_top(height: Int) -> Html {
   """
     <svg xmlns="http://www.w3.org/2000/svg" viewBox="0 0 {page_width} {height}" width="{page_width}" height="{height}">
     <title>Everything Must Go</title>
-    <defs>{shared_definitions}{silhouettes.definitions()}</defs>
+    <defs>{shared_definitions}{scenes.definitions}{silhouettes.definitions()}</defs>
     <rect width="{page_width}" height="{height}" fill="#e9e2d0"/>
     <text x="{page_width / 2}" y="74" font-size="46" letter-spacing="14" style="fill: #1c1510">EVERYTHING MUST GO</text>
 

@@ -59,3 +59,16 @@ test "strange furniture is under a dust sheet, with its name below" {
 
 expect timecode(0) == "0:00.0"
 expect timecode(65 * 44_100 + 22_050) == "1:05.5"
+
+test "a gavel's frame shows the room as that sale left it" {
+  svg = svg_of(sale_of("Lots: bed, clock, lamp. Sold lamp to Mr. Pike. Sold bed"))
+  rooms = svg.lines().filter(line => line.contains("<g class=\"gavel\""))
+  shapes = ["#bed-patch", "#clock-patch", "#lamp-patch"]
+  expect rooms.map(room => shapes.filter(shape => room.contains(shape)))
+    == [["#lamp-patch"], ["#bed-patch", "#lamp-patch"]]
+  expect svg.contains(">The lamp, to Mr. Pike.<")
+}
+
+test "a card's words can't become markup" {
+  expect svg_of(sale_of("Lots: bed. \"<b> & co\"")).contains(">“&lt;b&gt; &amp; co”<")
+}

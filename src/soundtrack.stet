@@ -25,15 +25,14 @@ pub fn write<E>(sale: Sale, seed: u64, add: fn([u8]) fails E) {
   lots = sale.lots.size
   piano = Piano(lots, seed)
   lift = signal.samples(effects.gavel_lift)
-  var bytes = wav.header(sale.length), sold = 0, saleroom = Room(room.echo_after(sold, lots))
+  var bytes = wav.header(sale.length), saleroom = Room(room.echo_after(0, lots))
   for cue in sale.cues {
     sound = sound_of(cue, piano, seed)
     for at in 0..cue.length {
       // The room is hushed while he raises the gavel, and it lands in a new and emptier one. So not
       // even the echo of a note outlives its sale.
-      if at == lift and cue.event is :gavel(lot, _) {
-        if lot is not none { sold += 1 }
-        saleroom = Room(room.echo_after(sold, lots))
+      if at == lift and cue.event is :gavel(_, _) {
+        saleroom = Room(room.echo_after(cue.sold, lots))
       }
 
       volume = match cue.event {

@@ -1,0 +1,104 @@
+// Draws the frames that interrupt the tune: the gavel, title cards, his door and the end.
+import markup
+import unicode
+import unicode/wrapping
+import ./furniture
+import ./sale { Cue, Sale }
+import ./scale { Lot }
+import ./silhouettes
+
+pub const definitions: Html = embed "scenes.svg"
+
+// A generous guess at how wide text is, in units of its font size, since the viewer picks the font.
+fn text_width(text: Str) -> F64 {
+  0.52 * F64(unicode.display_width(text)) + 0.3 * F64(text.char_list().count(unicode.is_upper))
+}
+
+// Where words go: the box is centered across the frame, and at the height `middle`.
+data TextBox { middle: F64, width: F64, height: F64, largest_size: F64 }
+
+const line_spacing = 1.3
+
+// Returns the words in lines, and the largest font size at which those fit in the box.
+fn fit(words: Str, box: TextBox) -> (List<Text>, F64) {
+  var size = box.largest_size
+  loop {
+    lines = wrapping.at_spaces(words, box.width / size, text_width)
+    is_short = F64(lines.size) * line_spacing * size <= box.height
+    if is_short and lines.all(line => size * text_width(line) <= box.width) { return (lines, size) }
+    size *= 0.92
+  }
+}
+
+fn draw_words(words: Str, box: TextBox) -> List<Html> {
+  (lines, size) = fit(words, box)
+  top = box.middle - line_spacing * size * F64(lines.size - 1) / 2.0 + 0.3 * size
+  var drawn = List<Html>()
+  for index, line in lines {
+    y = top + line_spacing * size * F64(index)
+    drawn.push(
+      "<text x=\"200\" y=\"{y.to_fixed(1)}\" font-size=\"{size.to_fixed(2)}\">{line}</text>"
+    )
+  }
+
+  drawn
+}
+
+const card_box = TextBox { middle: 150.0, width: 310.0, height: 170.0, largest_size: 30.0 }
+const floor_box = TextBox { middle: 279.0, width: 370.0, height: 38.0, largest_size: 16.0 }
+
+pub fn card(words: Str) -> Html {
+  "<use href=\"#card\"/><g font-style=\"italic\">{draw_words("“{words}”", card_box)}</g>"
+}
+
+pub fn end() -> Html { "<use href=\"#card\"/>{draw_words("The End", card_box)}" }
+
+pub fn door() -> Html {
+  "<use href=\"#door\"/>{draw_words("His own door key. It fits.", floor_box)}"
+}
+
+// All the lots as they stand after this cue, in rows along the wall beside the rostrum.
+fn draw_stock(sale: Sale, cue: Cue) -> List<Html> {
+  lots = sale.lots.size
+  columns = max(5, (3 * lots).isqrt())
+  spacing = 260 / columns
+  List.filled_by(lots, lot => {
+    (x, y) =
+      (130 + spacing * (lot % columns) + spacing / 2, 250 - spacing * 6 / 5 * (lot / columns))
+    silhouettes.draw(sale.lots[lot], sale.sold[..cue.sold].has(lot), x, y, 100 * spacing / 58)
+  })
+}
+
+// Rings spread from the gavel, and they reach further as the room empties.
+fn draw_echo(sale: Sale, cue: Cue) -> List<Html> {
+  var rings = List<Html>()
+  for ring in 1..=(7 * cue.sold).ceil_div(sale.lots.size) {
+    radius = 8 + 14 * ring + 3 * ring * ring
+    rings.push(
+      "<circle class=\"ring\" cx=\"116\" cy=\"166\" r=\"{radius}\" opacity=\"{F64(9 - ring) / 10.0}\"/>"
+    )
+  }
+
+  rings
+}
+
+pub fn gavel(sale: Sale, cue: Cue, lot: Lot?, buyer: Str) -> Html {
+  what = if lot is some(sold) {
+    "The {furniture.spoken(sale.lots[sold])}"
+  } else {
+    "The house itself"
+  }
+
+  caption = if buyer.is_empty() { "{what}." } else { "{what}, to {buyer}." }
+  """
+    <use href="#room"/><g clip-path="url(#wall)">{draw_echo(sale, cue)}</g>{draw_stock(sale, cue)}
+    <use href="#auctioneer"/><text class="sold" x="266" y="78">SOLD!</text>{draw_words(caption, floor_box)}
+    """
+}
+
+test "a long card is set smaller, and loses no words" {
+  words = each("Oh.", "Any advance? ".repeat(200).trim(), "W".repeat(500))
+  (lines, size) = fit(words, card_box)
+  expect (size == 30.0) == (words == "Oh.")
+  expect lines.join(" ") == words
+}
