@@ -13,7 +13,7 @@ data Options {
   script: cli.FileOrDash,  // what he says, or - for standard input
   wav: cli.FileOrDash?,    // where to save the sound, or - to print it
   svg: cli.FileOrDash?,    // where to save the score, or - to print it
-  seed: u64 = 1927,        // chooses how the piano wavers
+  seed: u64 = 1927,        // chooses how the piano wavers and the film flickers
 }
 
 Options is cli.Cli {
@@ -55,7 +55,7 @@ fn outputs(options: Options) -> List<Output> {
 fn save(output: Output, performance: sale.Sale, seed: u64) {
   io.save_or_print(output.path, add => match output.format {
     :wav => soundtrack.write(performance, seed, add)
-    :svg => score.write(performance, add)
+    :svg => score.write(performance, seed, add)
   }) catch e {
     fail Failure.write_failed("{e}")
   }

@@ -44,7 +44,7 @@ fn draw_words(words: Str, box: TextBox) -> List<Html> {
   drawn
 }
 
-const card_box = TextBox { middle: 150.0, width: 310.0, height: 170.0, largest_size: 30.0 }
+const card_box = TextBox { middle: 150.0, width: 310.0, height: 170.0, largest_size: 27.0 }
 const floor_box = TextBox { middle: 279.0, width: 370.0, height: 38.0, largest_size: 16.0 }
 
 pub fn card(words: Str) -> Html {
@@ -99,6 +99,6 @@ pub fn gavel(sale: Sale, cue: Cue, lot: Lot?, buyer: Str) -> Html {
 test "a long card is set smaller, and loses no words" {
   words = each("Oh.", "Any advance? ".repeat(200).trim(), "W".repeat(500))
   (lines, size) = fit(words, card_box)
-  expect (size == 30.0) == (words == "Oh.")
+  expect (size == 27.0) == (words == "Oh.")
   expect lines.join(" ") == words
 }

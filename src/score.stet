@@ -1,10 +1,12 @@
 // Draws a sale as a length of film, cut into strips and laid out like lines of music.
 import markup
+import random { Rng }
 import ./frames { Frame }
 import ./sale { Cue, Sale, Samples }
 import ./scenes
 import ./silhouettes
 import ./stave
+import ./wear
 
 const shared_definitions: Html = embed "film.svg"
 
@@ -35,24 +37,24 @@ fn draw_picture(sale: Sale, frame: Frame) -> Html {
   }
 }
 
-fn draw_frame(sale: Sale, frame: Frame, column: Int) -> Html {
+fn draw_frame(sale: Sale, frame: Frame, column: Int, edit rng: Rng) -> Html {
   """
     <g transform="translate({column * frame_pitch + 8} 40)">
-    <g clip-path="url(#gate)">{draw_picture(sale, frame)}</g>
+    <g clip-path="url(#gate)">{wear.age_frame(draw_picture(sale, frame), edit rng)}</g>
     <text class="edge" x="10" y="317">{timecode(sale.cues[frame.first].start)}</text>
     </g>
 
     """
 }
 
-fn draw_strip(sale: Sale, strip: [Frame], number: Int) -> Html {
+fn draw_strip(sale: Sale, strip: [Frame], number: Int, edit rng: Rng) -> Html {
   width = strip.size * frame_pitch
-  pictures = List.filled_by(strip.size, column => draw_frame(sale, strip[column], column))
+  pictures = List.filled_by(strip.size, column => draw_frame(sale, strip[column], column, edit rng))
   """
     <g transform="translate({margin} {title_height + number * strip_pitch})">
     <rect width="{width}" height="{strip_height}" fill="#14100c"/>
     <rect width="{width}" height="{strip_height}" fill="url(#sprockets)"/>
-    {pictures}</g>
+    {pictures}{wear.age_strip(width, edit rng)}</g>
 
     """
 }
@@ -69,12 +71,13 @@ fn draw_top(height: Int) -> Html {
 }
 
 // Passes the SVG to `add` a strip at a time.
-pub fn write<E>(sale: Sale, add: fn([u8]) fails E) {
+pub fn write<E>(sale: Sale, seed: u64, add: fn([u8]) fails E) {
+  var rng = random.new(seed)
   all_frames = frames.cut(sale.cues)
   strips = all_frames.size.ceil_div(frames_per_strip)
   add(draw_top(title_height + strips * strip_pitch + margin).xml())
   for number in 0..strips {
-    add(draw_strip(sale, all_frames.chunk_up_to(number, frames_per_strip), number).xml())
+    add(draw_strip(sale, all_frames.chunk_up_to(number, frames_per_strip), number, edit rng).xml())
   }
 
   add("</svg>\n")

@@ -2,9 +2,9 @@ import ./patter
 
 fn sale_of(text: Str) -> Sale { sale.conduct(patter.parse(text)) }
 
-fn svg_of(sale: Sale) -> Text {
+fn svg_of(sale: Sale, seed: u64 = 1) -> Text {
   var bytes = List<u8>()
-  write(sale, piece => bytes.extend(piece))
+  write(sale, seed, piece => bytes.extend(piece))
   bytes.into_text() else panic("the score isn't UTF-8")
 }
 
@@ -71,4 +71,12 @@ test "a gavel's frame shows the room as that sale left it" {
 
 test "a card's words can't become markup" {
   expect svg_of(sale_of("Lots: bed. \"<b> & co\"")).contains(">“&lt;b&gt; &amp; co”<")
+}
+
+test "the seed decides the scratches, and leaves the notes alone" (seed: u32) {
+  sale = sale_of("Lots: bed, lamp. lamp bed. Sold. Going")
+  (svg, other) = (svg_of(sale, seed), svg_of(sale, u64(seed) + 1))
+  expect svg == svg_of(sale, seed)
+  expect svg != other
+  expect drawn_notes(svg) == drawn_notes(other)
 }
