@@ -55,7 +55,16 @@ fn frame_size(cues: [Cue]) -> Size {
   if beats(cues[0]) is none { 1 } else { first_share(phrase(cues)) }
 }
 
+spec fn end_of(frames: [Frame]) -> Int { frames.last()?.end else 0 }
+
 pub fn cut(cues: [Cue]) -> List<Frame> {
+  // Each cue is in exactly one frame, in order, and no frame is empty.
+  claim every i in 0..result.size {
+    result[i].first == end_of(result[..i]) and result[i].first < result[i].end
+  }
+
+  claim end_of(result) == cues.size
+
   var frames = List<Frame>(), first = 0
   while first < cues.size {
     end = first + frame_size(cues[first..])

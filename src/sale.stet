@@ -19,6 +19,10 @@ pub type Goings = Int where 0 <= it <= max_goings
 // What the notes that follow are. A heading takes no time.
 pub type Heading = lots | row | going(Goings)
 
+fn Heading.goings(self) -> Goings {
+  if self is :going(goings) { goings } else { 0 }
+}
+
 pub type Event =
   | heading(Heading)
   | note(Note)
@@ -42,6 +46,41 @@ pub type Sale {
   pub readonly length: Samples = 0,
   pub readonly sold: List<Lot> = [],  // In the order that they went.
 }
+  // The cues follow one another with no gap or overlap, from the first sample to the last.
+  claim every i in 0..@cues.size { @cues[i].start == end_of(@cues[..i]) }
+  claim @length == end_of(@cues)
+
+  // A lot's note sounds until its gavel falls, and is a hole ever after.
+  claim every i in 0..@cues.size { may_follow(@cues[..i], @cues[i].event) }
+  claim every lot: Lot { @sold.has(lot) == was_sold(@cues, lot) }
+
+spec fn end_of(cues: [Cue]) -> Int {
+  last = cues.last() else return 0
+  last.start + last.length
+}
+
+spec fn was_sold(cues: [Cue], lot: Lot) -> Bool {
+  any cue in cues { cue.event is :gavel(some(sold), _) and sold == lot }
+}
+
+spec fn may_follow(earlier: [Cue], event: Event) -> Bool {
+  match event {
+    :note(note) => not was_sold(earlier, note.lot)
+    :hole(note) => was_sold(earlier, note.lot)
+    :gavel(some(lot), _) => not was_sold(earlier, lot)
+    else => true
+  }
+}
+
+// Whether a cue performs this step of a row. Its length is the same, sold or not.
+spec fn performs(cue: Cue, step: Step, beat: Int) -> Bool {
+  match step {
+    :breathe => cue.event is :breath and cue.length == beat
+    :play(written) => cue.event is :note(note) | :hole(note)
+      and note == written
+      and cue.length == written.beats * beat
+  }
+}
 
 table Refusal     | message: Str {
   no_row          | "there's no row yet for \"Going\" to repeat"
@@ -57,11 +96,18 @@ pub fn beats_per_minute(goings: Goings) -> Int { 180 + 20 * goings }
 
 fn beat_length(goings: Goings) -> Samples { 60 * samples_per_second / beats_per_minute(goings) }
 
+pub proof fn going_is_a_little_faster(goings: Goings) {
+  require goings < max_goings
+  claim beat_length(goings + 1) < beat_length(goings)
+  claim 100 * beat_length(goings + 1) >= 89 * beat_length(goings)
+}
+
 // A card stays up for long enough to be read.
 fn card_length(words: Str) -> Int { milliseconds(1000 + 40 * words.char_count()) }
 
 fn Sale.add(edit self, length: Int, take event: Event) {
   require length >= 0
+  proved require may_follow(@cues, event)
 
   if length > max_samples - @length { fail Refusal.too_long }
   if event is :gavel(some(lot), _) { @sold.push(lot) }
@@ -70,6 +116,12 @@ fn Sale.add(edit self, length: Int, take event: Event) {
 }
 
 fn Sale.play_step(edit self, step: Step, beat: Samples) {
+  claim if succeeds {
+    @cues.size == old @cues.size + 1
+      and @cues[..old @cues.size] == old @cues
+      and performs(@cues[old @cues.size], step, beat)
+  }
+
   match step {
     :breathe => @add(beat, :breath)
     :play(note) => {
@@ -80,9 +132,22 @@ fn Sale.play_step(edit self, step: Step, beat: Samples) {
 }
 
 fn Sale.play(edit self, heading: Heading, row: [Step]) {
-  beat = beat_length(if heading is :going(goings) { goings } else { 0 })
+  // After the heading, there's one cue for each step, whatever has been sold.
+  spec first = (old @cues).size + 1
+  claim if succeeds {
+    @cues.size == first + row.size and every i in 0..row.size {
+      performs(@cues[first + i], row[i], beat_length(heading.goings()))
+    }
+  }
+
+  beat = beat_length(heading.goings())
   @add(0, :heading(heading))
-  for step in row { @play_step(step, beat) }
+  for done, step in row {
+    invariant @cues.size == first + done
+    invariant every i in 0..done { performs(@cues[first + i], row[i], beat) }
+
+    @play_step(step, beat)
+  }
 }
 
 // Each lot sounds once as he lists it.
