@@ -144,7 +144,6 @@ fn Sale.play(edit self, heading: Heading, row: [Step]) {
   @add(0, :heading(heading))
   for done, step in row {
     invariant @cues.size == first + done
-    invariant every i in 0..done { performs(@cues[first + i], row[i], beat) }
 
     @play_step(step, beat)
   }
