@@ -12,3 +12,17 @@
 5. "Going" plays the same row again, a little faster.
 6. The echo grows with every sale.
 7. The same script and seed always make the same files.
+
+## Other rules
+- A script can have 52 lots, which is all that a piano has of the scale. Up to 14 start from the A below middle C, and longer lists start lower.
+- A row can be repeated 291 times running, when a beat is down to a hundredth of a second. A sale can last about 13.5 hours, which is all that a WAV holds. More is refused, even if only the score is wanted.
+- The words of his patter (lots, going, once, twice, sold, gone, to, key) can't be lots. "A", "an", "the" and "and" are skipped in the list.
+- It's a mistake to sell a lot twice, to say "Going" before any row, or to say a bare "Sold" when the room has lots and the latest row has none of them.
+- A comma at the end of a row is a breath, even in "lamp bed, going".
+- A sale has to end its sentence, and a buyer's name runs to that end. The stop in Mr., Mrs., Ms., Dr., Rev. or St. doesn't end it.
+- The echo is hushed for 0.3 seconds as he raises the gavel. Between gavels, the echo of unsold notes rings on through holes and breaths.
+- A held note has died away after six seconds, but keeps its whole length.
+- The music stops for a title card, for a second plus 40 ms a character. The seed doesn't choose his words.
+- He has eight suspicions at most, so with more lots than that, some sales pass without a card.
+- The key sounds only where the script says so. Every sale ends with 2.5 seconds for the echo, shown as "The End".
+- Nothing is saved if the script has a mistake, and the script is never overwritten. The WAV is saved first, and stays if the SVG then can't be.

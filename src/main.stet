@@ -10,9 +10,9 @@ import ./soundtrack
 // Turns an auctioneer's patter into music for a cinema piano, and a score. With neither --wav nor
 // --svg, it saves sale.wav and sale.svg.
 data Options {
-  script: cli.FileOrDash,  // what he says, or - for standard input
-  wav: cli.FileOrDash?,    // where to save the sound, or - to print it
-  svg: cli.FileOrDash?,    // where to save the score, or - to print it
+  script: cli.FileOrDash,  // what he says
+  wav: cli.FileOrDash?,    // where to save the sound
+  svg: cli.FileOrDash?,    // where to save the score
   seed: u64 = 1927,        // chooses how the piano wavers and the film flickers
 }
 
