@@ -28,9 +28,27 @@ data Output { format: Format, path: Path? }
 // The ways that a run can fail. Each one holds the message for the user.
 type Failure = bad_script(Text) | bad_files(Text) | write_failed(Text)
 
-fn read_sale(script: cli.FileOrDash) -> sale.Sale {
-  bytes = io.reader_or_stdin(script.path()).read_all() catch e { fail Failure.bad_files("{e}") }
-  text = bytes.utf8() else fail Failure.bad_script("the script isn't UTF-8 text")
+// A script's bytes, and the file that they're from, unless that's a pipe or a terminal.
+data Source { bytes: List<u8>, file: io.Stat? }
+
+// With no path it reads standard input, which the shell may have redirected from a file.
+fn read_source(path: Path?) -> Source {
+  if path is some(named) {
+    return Source { bytes: io.reader(named).read_all(), file: io.stat(named) }
+  }
+
+  file = io.open_stdin() else return Source { bytes: io.read_stdin(), file: none }
+  Source { bytes: file.read_all(), file: file.stat() }
+}
+
+fn Source.is_at(self, path: Path?) -> Bool {
+  (some(script), some(place)) = (@file, path) else return false
+  found = io.stat(place) catch e { fail Failure.bad_files("{e}") }
+  found is some(file) and file.is_same_file(script)
+}
+
+fn sale_from(script: [u8]) -> sale.Sale {
+  text = script.utf8() else fail Failure.bad_script("the script isn't UTF-8 text")
   sale.conduct(patter.parse(text)) catch mistake {
     fail Failure.bad_script("line {mistake.line}: {mistake.message}")
   }
@@ -67,9 +85,10 @@ fn run(options: Options) {
     fail one_place
   }
 
-  performance = read_sale(options.script)
+  source = read_source(options.script.path()) catch e { fail Failure.bad_files("{e}") }
+  performance = sale_from(source.bytes)
   wanted = outputs(options)
-  if wanted.any(output => is_same_file(output.path, options.script.path())) {
+  if wanted.any(output => source.is_at(output.path)) {
     fail Failure.bad_files("that would overwrite the script")
   }
 

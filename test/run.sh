@@ -6,3 +6,19 @@ printf 'Lots: bed, lamp.\nlamp bed -, going, going, sold!\n' > script
 "$PROGRAM" script --wav saved.wav
 "$PROGRAM" - --wav - < script | cmp - saved.wav
 [ "$(head -c 4 saved.wav)" = RIFF ]
+
+# A script can be redirected or piped in, and it's never overwritten, by whatever name.
+cat script | "$PROGRAM" - --wav - | cmp - saved.wav
+cp script original
+ln script hard_link
+ln -s script soft_link
+for source in - script; do
+  for output in script hard_link soft_link; do
+    status=0
+    "$PROGRAM" "$source" --wav new.wav --svg "$output" < script 2> message || status=$?
+    [ "$status" -eq 2 ]
+    [ "$(cat message)" = 'everything-must-go: that would overwrite the script' ]
+    [ ! -e new.wav ]
+    cmp script original
+  done
+done
