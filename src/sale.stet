@@ -54,6 +54,15 @@ pub type Sale {
   claim every i in 0..@cues.size { may_follow(@cues[..i], @cues[i].event) }
   claim every lot: Lot { @sold.has(lot) == was_sold(@cues, lot) }
 
+  // Each cue counts the lots that are gone by its end, and `sold` begins with just those.
+  claim @sold.size == count_sold(@cues)
+  claim every i in 0..@cues.size { @cues[i].sold == count_sold(@cues[..i + 1]) }
+  claim every i in 0..@cues.size {
+    @cues[i].sold <= @sold.size and every lot: Lot {
+      @sold[..@cues[i].sold].has(lot) == was_sold(@cues[..i + 1], lot)
+    }
+  }
+
 spec fn end_of(cues: [Cue]) -> Int {
   last = cues.last() else return 0
   last.start + last.length
@@ -62,6 +71,8 @@ spec fn end_of(cues: [Cue]) -> Int {
 spec fn was_sold(cues: [Cue], lot: Lot) -> Bool {
   any cue in cues { cue.event is :gavel(some(sold), _) and sold == lot }
 }
+
+spec fn count_sold(cues: [Cue]) -> Int { cues.count(cue => cue.event is :gavel(some(_), _)) }
 
 spec fn may_follow(earlier: [Cue], event: Event) -> Bool {
   match event {
