@@ -1,5 +1,6 @@
 // Conducts the sale that a script describes. The result is one list of timed cues, which is all
 // that the sound and the score are made from.
+import ./meaning { acts_of }
 import ./patter { Call, Lots, Mistake, Note, Script, Step }
 import ./scale { Lot }
 import ./suspicions
@@ -133,6 +134,10 @@ fn Sale.play_step(edit self, step: Step, beat: Samples) {
       and performs(@cues[old @cues.size], step, beat)
   }
 
+  claim if succeeds {
+    acts_of(@cues) == acts_of(old @cues) + [meaning.timed(step, beat)]
+  }
+
   match step {
     :breathe => @add(beat, :breath)
     :play(note) => {
@@ -151,10 +156,16 @@ fn Sale.play(edit self, heading: Heading, row: [Step]) {
     }
   }
 
+  spec opening = acts_of(old @cues) + [meaning.announcing(heading)]
+  claim if succeeds {
+    acts_of(@cues) == opening + meaning.tune(row, beat_length(heading.goings()))
+  }
+
   beat = beat_length(heading.goings())
   @add(0, :heading(heading))
   for done, step in row {
     invariant @cues.size == first + done
+    invariant acts_of(@cues) == opening + meaning.tune(row[..done], beat)
 
     @play_step(step, beat)
   }
@@ -162,13 +173,22 @@ fn Sale.play(edit self, heading: Heading, row: [Step]) {
 
 // Each lot sounds once as he lists it.
 fn Sale.list_lots(edit self) {
+  claim if succeeds {
+    acts_of(@cues) == acts_of(old @cues) + meaning.acts_for(@lots.size, [])
+  }
+
   row = List.filled_by(@lots.size, lot => Step.play(Note { lot, beats: 1 }))
   @play(:lots, row + [:breathe])
 }
 
 // The lot that a bare "Sold" means: the last one in the row that's still in the room.
 fn Sale.lot_on_offer(self, row: [Step]) -> Lot? {
-  for step in reverse row {
+  claim if succeeds { result == meaning.on_offer(row, acts_of(@cues)) }
+
+  prove every lot: Lot { @sold.has(lot) == meaning.is_gone(acts_of(@cues), lot) }
+  for at, step in reverse row {
+    invariant meaning.on_offer(row, acts_of(@cues)) == meaning.on_offer(row[..at], acts_of(@cues))
+
     if step is :play(note) and not @sold.has(note.lot) { return note.lot }
   }
 
@@ -185,6 +205,8 @@ fn Sale.show_card(edit self, words: Str) { @add(card_length(words), :card(words)
 
 // If the gavel has just fallen on a lot, he may have something to say about it.
 fn Sale.voice_suspicion(edit self) {
+  claim if succeeds { acts_of(@cues) == acts_of(old @cues) }
+
   some(Cue { event: :gavel(some(lot), _), .. }) = @cues.last() else return
   if suspicions.remark(@lots[lot], @sold.size, @lots.size) is some(words) { @show_card(words) }
 }
@@ -193,6 +215,21 @@ fn Sale.voice_suspicion(edit self) {
 type Auctioneer { row: List<Step> = [], goings: Goings = 0 }
 
 fn Auctioneer.say(edit self, call: Call, edit sale: Sale) {
+  // He performs what the call means. So "Going" plays the row that he remembers, on the next beat.
+  spec earlier = acts_of(old sale.cues)
+  claim if succeeds {
+    acts_of(sale.cues) == earlier + meaning.effect(call, old @row, old @goings, earlier)
+  }
+
+  // Only a new row replaces the one that he remembers, or slows him down.
+  claim if succeeds {
+    match call {
+      :row(steps) => @row == steps and @goings == 0
+      :going => @row == old @row and @goings == old @goings + 1
+      else => self == old self
+    }
+  }
+
   match call {
     :row(steps) => {
       self = Auctioneer { row: steps }
@@ -210,15 +247,32 @@ fn Auctioneer.say(edit self, call: Call, edit sale: Sale) {
 }
 
 pub fn conduct(script: Script) -> Sale {
+  // Title cards aside, the cues are what the script means, with nothing added or left out.
+  claim if succeeds {
+    result.lots == script.lots
+      and acts_of(result.cues) == meaning.acts_for(script.lots.size, script.calls) + [:end]
+  }
+
+  // Each "Going" has a shorter beat than the time before.
+  claim if succeeds {
+    every at in 0..script.calls.size { meaning.speeds_up(script.calls[..at + 1]) }
+  }
+
   var sale = Sale { lots: script.lots }, auctioneer = Auctioneer {}, line = 1
   {
     sale.list_lots()
-    for said in script.calls {
+    for done, said in script.calls {
+      invariant acts_of(sale.cues) == meaning.acts_for(script.lots.size, script.calls[..done])
+      invariant auctioneer.row == meaning.latest_row(script.calls[..done])
+      invariant auctioneer.goings == meaning.goings_after(script.calls[..done])
+      invariant every at in 0..done { meaning.speeds_up(script.calls[..at + 1]) }
+
       line = said.line
 
       // A card that's written right after a sale takes the place of his own remark.
       if said.call is not :card(_) { sale.voice_suspicion() }
       auctioneer.say(said.call, edit sale)
+      prove meaning.speeds_up(script.calls[..done + 1])
     }
 
     sale.voice_suspicion()

@@ -1,0 +1,108 @@
+// What a script means, for the claim on `sale.conduct`. It's written from README.md, and shares no
+// code with the conductor, so that one slip can't change both.
+import ./patter { Call, Note, Said, Step }
+import ./sale { Cue, Heading }
+import ./scale { Lot, LotCount }
+
+// One thing that happens in a sale. A step is the same act whether it's a note or a hole, so a sale
+// can't change its length.
+pub spec type Act =
+  | list
+  | row
+  | going(goings: Int)
+  | step(Step, length: Int)
+  | gavel(lot: Lot?, buyer: Text)
+  | key
+  | end
+
+pub spec fn announcing(heading: Heading) -> Act {
+  match heading {
+    :lots => :list
+    :row => :row
+    :going(goings) => :going(goings)
+  }
+}
+
+// Title cards are left out, since he adds some of his own.
+pub spec fn act_of(cue: Cue) -> [Act] {
+  match cue.event {
+    :heading(heading) => [announcing(heading)]
+    :note(note) | :hole(note) => [:step(:play(note), cue.length)]
+    :breath => [:step(:breathe, cue.length)]
+    :gavel(lot, buyer) => [:gavel(lot, buyer)]
+    :card(_) => []
+    :key => [:key]
+    :end => [:end]
+  }
+}
+
+pub spec fn acts_of(cues: [Cue]) -> [Act] { cues.flat_map(act_of) }
+
+pub spec fn latest_row(calls: [Said]) -> [Step] {
+  last = calls.last() else return []
+  if last.call is :row(steps) { steps } else { latest_row(calls[..calls.size - 1]) }
+}
+
+// How often he has said "Going" since the latest row.
+pub spec fn goings_after(calls: [Said]) -> Int {
+  claim result >= 0
+
+  last = calls.last() else return 0
+  match last.call {
+    :row(_) => 0
+    :going => goings_after(calls[..calls.size - 1]) + 1
+    else => goings_after(calls[..calls.size - 1])
+  }
+}
+
+// The samples in a beat: there are 180 to the minute, and 20 more for each "Going".
+pub spec fn beat(goings: Int) -> Int { 60 * 44_100 / (180 + 20 * max(goings, 0)) }
+
+// If the last of these calls is "Going", it shortens the beat.
+pub spec fn speeds_up(calls: [Said]) -> Bool {
+  some(Said { call: :going, .. }) = calls.last() else return true
+  beat(goings_after(calls)) < beat(goings_after(calls[..calls.size - 1]))
+}
+
+pub spec fn timed(step: Step, beat: Int) -> Act {
+  :step(step, if step is :play(note) { note.beats * beat } else { beat })
+}
+
+pub spec fn tune(row: [Step], beat: Int) -> [Act] { row.map(step => timed(step, beat)) }
+
+pub spec fn is_gone(acts: [Act], lot: Lot) -> Bool {
+  any act in acts { act is :gavel(some(sold), _) and sold == lot }
+}
+
+// The last lot in the row that's still in the room.
+pub spec fn on_offer(row: [Step], acts: [Act]) -> Lot? {
+  last = row.last() else return none
+  if last is :play(note) and not is_gone(acts, note.lot) { return note.lot }
+  on_offer(row[..row.size - 1], acts)
+}
+
+// What a call adds to the sale, given the latest row, how often he has repeated it, and the acts so
+// far.
+pub spec fn effect(call: Call, row: [Step], goings: Int, acts: [Act]) -> [Act] {
+  match call {
+    :row(steps) => [:row] + tune(steps, beat(0))
+    :going => [:going(goings + 1)] + tune(row, beat(goings + 1))
+    :sold(some(lot), buyer) => [:gavel(lot, buyer)]
+    :sold(none, buyer) => [:gavel(on_offer(row, acts), buyer)]
+    :card(_) => []
+    :key => [:key]
+  }
+}
+
+// Each lot sounds once as he lists it, and then he breathes.
+pub spec fn listing(lots: LotCount) -> [Step] {
+  range_list(0, lots).map(lot => Step.play(Note { lot, beats: 1 })) + [:breathe]
+}
+
+// All the acts, from the list of lots to the last of these calls.
+pub spec fn acts_for(lots: LotCount, calls: [Said]) -> [Act] {
+  last = calls.last() else return [:list] + tune(listing(lots), beat(0))
+  earlier = calls[..calls.size - 1]
+  acts_for(lots, earlier)
+    + effect(last.call, latest_row(earlier), goings_after(earlier), acts_for(lots, earlier))
+}
