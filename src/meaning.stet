@@ -74,6 +74,8 @@ pub spec fn is_gone(acts: [Act], lot: Lot) -> Bool {
   any act in acts { act is :gavel(some(sold), _) and sold == lot }
 }
 
+pub spec fn count_gone(acts: [Act]) -> Int { acts.count(act => act is :gavel(some(_), _)) }
+
 // The last lot in the row that's still in the room.
 pub spec fn on_offer(row: [Step], acts: [Act]) -> Lot? {
   last = row.last() else return none
@@ -91,6 +93,17 @@ pub spec fn effect(call: Call, row: [Step], goings: Int, acts: [Act]) -> [Act] {
     :sold(none, buyer) => [:gavel(on_offer(row, acts), buyer)]
     :card(_) => []
     :key => [:key]
+  }
+}
+
+// Whether he may say this, given the same facts. A bare "Sold" needs a lot on offer, or an empty
+// room.
+pub spec fn makes_sense(call: Call, row: [Step], goings: Int, acts: [Act], lots: Int) -> Bool {
+  match call {
+    :going => not row.is_empty() and goings < 291
+    :sold(some(lot), _) => not is_gone(acts, lot)
+    :sold(none, _) => on_offer(row, acts) is not none or count_gone(acts) >= lots
+    :row(_) | :card(_) | :key => true
   }
 }
 

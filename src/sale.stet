@@ -84,6 +84,11 @@ spec fn may_follow(earlier: [Cue], event: Event) -> Bool {
   }
 }
 
+proof fn acts_show_sales(cues: [Cue]) {
+  claim meaning.count_gone(acts_of(cues)) == count_sold(cues)
+  claim every lot: Lot { meaning.is_gone(acts_of(cues), lot) == was_sold(cues, lot) }
+}
+
 // Whether a cue performs this step of a row. Its length is the same, sold or not.
 spec fn performs(cue: Cue, step: Step, beat: Int) -> Bool {
   match step {
@@ -120,6 +125,7 @@ fn card_length(words: Str) -> Int { milliseconds(1000 + 40 * words.char_count())
 fn Sale.add(edit self, length: Int, take event: Event) {
   require length >= 0
   proved require may_follow(@cues, event)
+  claim fails == (old @length + length > max_samples)
 
   if length > max_samples - @length { fail Refusal.too_long }
   if event is :gavel(some(lot), _) { @sold.push(lot) }
@@ -185,6 +191,11 @@ fn Sale.list_lots(edit self) {
 fn Sale.lot_on_offer(self, row: [Step]) -> Lot? {
   claim if succeeds { result == meaning.on_offer(row, acts_of(@cues)) }
 
+  claim fails
+    == (meaning.on_offer(row, acts_of(@cues)) is none
+      and meaning.count_gone(acts_of(@cues)) < @lots.size)
+
+  proof acts_show_sales(@cues)
   prove every lot: Lot { @sold.has(lot) == meaning.is_gone(acts_of(@cues), lot) }
   for at, step in reverse row {
     invariant meaning.on_offer(row, acts_of(@cues)) == meaning.on_offer(row[..at], acts_of(@cues))
@@ -197,6 +208,15 @@ fn Sale.lot_on_offer(self, row: [Step]) -> Lot? {
 }
 
 fn Sale.sell(edit self, lot: Lot?, buyer: Str) {
+  claim if lot is some(named) and meaning.is_gone(acts_of(old @cues), named) {
+    fails
+  } else {
+    succeeds or fails Refusal.too_long
+  }
+
+  claim if succeeds { acts_of(@cues) == acts_of(old @cues) + [:gavel(lot, buyer)] }
+
+  proof acts_show_sales(@cues)
   if lot is some(named) and @sold.has(named) { fail Refusal.already_sold }
   @add(milliseconds(1500), :gavel(lot, buyer))
 }
@@ -220,6 +240,10 @@ fn Auctioneer.say(edit self, call: Call, edit sale: Sale) {
   claim if succeeds {
     acts_of(sale.cues) == earlier + meaning.effect(call, old @row, old @goings, earlier)
   }
+
+  // He refuses what makes no sense, and nothing else unless the WAV is full.
+  spec makes_sense = meaning.makes_sense(call, old @row, old @goings, earlier, old sale.lots.size)
+  claim if makes_sense { succeeds or fails Refusal.too_long } else { fails }
 
   // Only a new row replaces the one that he remembers, or slows him down.
   claim if succeeds {
