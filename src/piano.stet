@@ -18,6 +18,12 @@ pub type Piano {
 }
 
 pub fn Piano.new(lots: LotCount, seed: u64) -> Piano {
+  // Each lot has the tone of its own key.
+  claim result.tones.size == lots
+  claim every lot in 0..lots {
+    identical(result.tones[lot], tone(scale.hertz(scale.piano_key(lot, lots))))
+  }
+
   var rng = random.new(seed)
   Piano {
     tones: List.filled_by(lots, lot => tone(scale.hertz(scale.piano_key(lot, lots)))),
@@ -70,6 +76,8 @@ fn Piano.speed(self, at: Int) -> F64 {
 // Plays a lot's note at sample `start` of the sale. The damper has stopped it within `length`
 // samples, so that it can't spill into a hole.
 pub fn Piano.play(self, lot: Lot, start: Int, length: Size) -> List<F64> {
+  claim result.size <= length
+
   strings = @tones[lot]
   size = min(length, signal.samples(sustain))
   damping = min(signal.samples(0.05), size / 3)

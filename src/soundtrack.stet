@@ -11,6 +11,14 @@ const piece_bytes = 65_536
 
 // What a cue adds to the room. It may end before the cue does, and the rest is silence.
 fn sound_of(cue: Cue, piano: Piano, seed: u64) -> List<F64> {
+  // The piano plays a note's own lot, once, and plays for no other cue.
+  claim before Piano.play(_, lot, start, length) {
+    cue.event is :note(note) and lot == note.lot and start == cue.start and length == cue.length
+  }
+
+  claim Piano.play.calls.size == if cue.event is :note(_) { 1 } else { 0 }
+  claim if cue.event is :hole(_) | :breath { result.is_empty() }
+
   var rng = random.stream(seed, cue.start)
   match cue.event {
     :note(note) => piano.play(note.lot, cue.start, cue.length)
@@ -22,13 +30,37 @@ fn sound_of(cue: Cue, piano: Piano, seed: u64) -> List<F64> {
 
 // Passes the WAV to `add` in pieces, since a long one wouldn't fit in memory.
 pub fn write<E>(sale: Sale, seed: u64, add: fn([u8]) fails E) {
+  // Every cue is sounded, in order, when the WAV has reached the sample that it starts at.
+  claim before sound_of(cue, _, _) {
+    sale.cues.get(sound_of.calls.size) == cue and wav.put_sample.calls.size == cue.start
+  }
+
+  claim if succeeds {
+    sound_of.calls.size == sale.cues.size and wav.put_sample.calls.size == sale.length
+  }
+
+  // The header, the piano and each room are the ones for this sale, as it stands at that cue.
+  claim before wav.header(samples) { samples == sale.length }
+  claim before Piano.new(count, _) { count == sale.lots.size }
+  claim before Room.new(echo) {
+    sounded = sound_of.calls.size
+    sold = if sounded == 0 { 0 } else { sale.cues[sounded - 1].sold }
+    sold <= sale.lots.size and echo == room.echo_after(sold, sale.lots.size)
+  }
+
   lots = sale.lots.size
   piano = Piano(lots, seed)
   lift = signal.samples(effects.gavel_lift)
   var bytes = wav.header(sale.length), saleroom = Room(room.echo_after(0, lots))
-  for cue in sale.cues {
+  for done, cue in sale.cues {
+    invariant sound_of.calls.size == done
+    invariant wav.put_sample.calls.size
+      == if done == 0 { 0 } else { sale.cues[done - 1].start + sale.cues[done - 1].length }
+
     sound = sound_of(cue, piano, seed)
     for at in 0..cue.length {
+      invariant wav.put_sample.calls.size == cue.start + at
+
       // The room is hushed while he raises the gavel, and it lands in a new and emptier one. So not
       // even the echo of a note outlives its sale.
       if at == lift and cue.event is :gavel(_, _) {
