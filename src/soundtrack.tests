@@ -3,12 +3,17 @@ import ./patter
 
 fn sale_of(text: Str) -> Sale { sale.conduct(patter.parse(text)) }
 
-// Reads back the levels in a sale's WAV, from -1 to 1.
+// Reads 16-bit samples as levels from -1 to 1.
+fn levels_in(samples: [u8]) -> List<F64> {
+  samples.chunks(2).map(pair => F64(i16.wrap(Int(pair[0]) + 256 * Int(pair[1]))) / 32_768.0)
+}
+
+// Reads back the levels in a sale's WAV.
 fn record(sale: Sale, seed: u64 = 1) -> List<F64> {
   var bytes = List<u8>()
   write(sale, seed, piece => bytes.extend(piece))
   expect bytes.le32(40) == u32(bytes.size - 44)
-  bytes[44..].chunks(2).map(pair => F64(i16.wrap(Int(pair[0]) + 256 * Int(pair[1]))) / 32_768.0)
+  levels_in(bytes[44..])
 }
 
 fn during(levels: [F64], cue: Cue) -> [F64] { levels[cue.start..cue.start + cue.length] }
@@ -36,6 +41,31 @@ test "each note is heard at its own time and pitch" {
     :note(note) = cue.event else continue
     expect five_pitches.find_max_by(hertz => strength(during(levels, cue), hertz)) == note.lot
   }
+}
+
+fn crates(count: Int) -> List<Text> { List.filled_by(count, lot => "crate{lot}") }
+
+// Which of the piano's 88 keys these levels begin with, from 0 for the lowest A. Each is given
+// twenty cycles, which is enough to tell it from the next.
+fn key_heard(levels: [F64]) -> Int? {
+  pitches = List.filled_by(88, key => 27.5 * (F64(key) / 12.0).exp2())
+  pitches.find_max_by(hertz => strength(levels[..signal.samples(20.0 / hertz)], hertz))
+}
+
+test "every lot of a long list is heard at its own pitch, up the scale from an A" {
+  (lots, lowest_a) =
+    each((8, 36), (14, 36), (15, 24), (28, 24), (29, 12), (42, 12), (43, 0), (52, 0))
+  semitones_to_next = [2, 1, 2, 2, 1, 3, 1]
+  var expected: List<Int?> = [], key = lowest_a
+  for lot in 0..lots {
+    expected.push(key)
+    key += semitones_to_next[lot % 7]
+  }
+
+  sale = sale_of("Lots: {crates(lots).join(" ")}. {crates(lots).join(" - - ")} - -")
+  levels = record(sale)
+  row = sale.cues.filter(cue => cue.event is :note(_))[lots..]
+  expect row.map(cue => key_heard(during(levels, cue))) == expected
 }
 
 test "nothing is played in a hole, and each sound fits in its cue" {
@@ -76,6 +106,37 @@ test "each gavel rings on for longer than the last" {
   tails = gavels.map(cue => loudness(during(levels, cue)[signal.samples(0.8)..]))
   expect tails.size == 5
   for i in 1..5 { expect tails[i] > 1.2 * tails[i - 1] }
+}
+
+// room.tests shows that each of these rooms rings for longer than the last.
+test "each gavel of a long sale lands in a room with one lot fewer" {
+  names = crates(52)
+  sale = sale_of("Lots: {names.join(" ")}. {names.map(name => "Sold {name}.").join(" ")}")
+  levels = record(sale, 1)
+  lift = signal.samples(effects.gavel_lift)
+  gavels = sale.cues.filter(cue => cue.event is :gavel(_, _))
+  expect gavels.size == 52
+  for earlier, cue in gavels {
+    var rng = random.stream(1, cue.start), saleroom = Room(room.echo_after(earlier + 1, 52))
+    var bytes = List<u8>()
+    blow = effects.gavel(edit rng)
+    for at in lift..cue.length {
+      wav.put_sample(edit bytes, saleroom.hear(blow.get(at) else 0.0))
+    }
+
+    expect during(levels, cue)[lift..] == levels_in(bytes)
+  }
+}
+
+test "a note is heard to its last beat, however long or quick" {
+  sale = sale_of("Lots: bed. bed {"- ".repeat(7)}. bed{" going".repeat(291)}")
+  piano = Piano(1, 1)
+  for cue in sale.cues {
+    :note(note) = cue.event else continue
+    sound = sound_of(cue, piano, 1)
+    expect sound.size == cue.length
+    expect loudness(sound.last_items(cue.length / note.beats)) > 0.003
+  }
 }
 
 test "the echo doesn't fill in a hole, even in a nearly empty room" {

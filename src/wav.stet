@@ -24,6 +24,14 @@ pub fn put_sample(edit bytes: List<u8>, level: F64) {
   bytes.put_le16(u16.wrap(sample))
 }
 
+test "the header describes mono, 16-bit samples at 44,100 a second" {
+  bytes = header(3)
+  expect bytes[..4] == "RIFF".bytes and bytes[8..16] == "WAVEfmt ".bytes
+  expect [4, 16, 24, 28, 40].filter_map(at => bytes.le32(at)) == [42, 16, 44_100, 88_200, 6]
+  expect [20, 22, 32, 34].filter_map(at => bytes.le16(at)) == [1, 1, 2, 16]
+  expect bytes[36..40] == "data".bytes
+}
+
 test "the header of the longest sale still fits its fields" {
   bytes = header(sale.max_samples)
   expect bytes.size == 44
