@@ -21,6 +21,8 @@ pub fn beats(cue: Cue) -> Int? {
 
 // The beats of each cue in the phrase that these begin with. A phrase ends with its breaths.
 fn phrase(cues: [Cue]) -> List<Int> {
+  claim result.size <= cues.size and every i in 0..result.size { is_tune(cues[i]) }
+
   var lengths = List<Int>(), has_breathed = false
   for cue in cues.first_items(lookahead) {
     if has_breathed and cue.event is not :breath { break }
@@ -50,12 +52,19 @@ fn first_share(lengths: [Int]) -> Size {
 // How many of these cues the next frame shows. A heading shares the frame of the notes after it.
 fn frame_size(cues: [Cue]) -> Size {
   require not cues.is_empty()
+  claim 1 <= result <= cues.size and is_one_picture(cues[..result])
 
   if cues[0].event is :heading(_) { return 1 + first_share(phrase(cues[1..])) }
   if beats(cues[0]) is none { 1 } else { first_share(phrase(cues)) }
 }
 
 spec fn end_of(frames: [Frame]) -> Int { frames.last()?.end else 0 }
+
+spec fn is_tune(cue: Cue) -> Bool { cue.event is :note(_) | :hole(_) | :breath }
+
+spec fn is_one_picture(cues: [Cue]) -> Bool {
+  cues.size == 1 or every at, cue in cues { is_tune(cue) or (at == 0 and cue.event is :heading(_)) }
+}
 
 pub fn cut(cues: [Cue]) -> List<Frame> {
   // Each cue is in exactly one frame, in order, and no frame is empty.
@@ -64,6 +73,11 @@ pub fn cut(cues: [Cue]) -> List<Frame> {
   }
 
   claim end_of(result) == cues.size
+
+  // Only a tune shares a frame. The picture of a gavel, a card or the key would hide anything else.
+  claim every frame in result {
+    frame.end <= cues.size and is_one_picture(cues[frame.first..frame.end])
+  }
 
   var frames = List<Frame>(), first = 0
   while first < cues.size {

@@ -14,6 +14,13 @@ fn rail_height(lot: Lot, lots: Lots) -> Int {
   if lots.size == 1 { 250 } else { 250 - min(34 * lot, 136 * lot / (lots.size - 1)) }
 }
 
+// Heights are measured down from the top of the frame. The floor is at 250, and the tallest piece
+// needs 68 above its rail to stay clear of the heading at 35.
+pub proof fn later_lots_stand_higher(earlier: Lot, later: Lot, lots: Lots) {
+  require earlier < later < lots.size
+  claim 35 + 68 < rail_height(later, lots) < rail_height(earlier, lots) <= 250
+}
+
 // A long list gets a rail only for each octave.
 fn rails(lots: Lots) -> List<Html> {
   var lines = List<Html>()
@@ -64,6 +71,15 @@ fn draw_note(note: Note, is_sold: Bool, lots: Lots, slot: Slot) -> Html {
 }
 
 fn draw_cue(cue: Cue, lots: Lots, slot: Slot) -> Html {
+  // A note or a hole is drawn once, as its own lot on its own rail. Only a hole is a pale patch.
+  claim silhouettes.draw.calls.size == if cue.event is :note(_) | :hole(_) { 1 } else { 0 }
+  claim before silhouettes.draw(name, is_sold, _, y, _) {
+    cue.event is :note(note) | :hole(note)
+      and lots.get(note.lot) == name
+      and y == rail_height(note.lot, lots)
+      and is_sold == (cue.event is :hole(_))
+  }
+
   match cue.event {
     :heading(heading) => draw_heading(heading)
     :note(note) => timed("note", cue, draw_note(note, false, lots, slot))
