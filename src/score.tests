@@ -1,4 +1,6 @@
 import ./patter
+import ./reader { Mark, Picture, between }
+import ./scale { LotCount }
 
 fn sale_of(text: Str) -> Sale { sale.conduct(patter.parse(text)) }
 
@@ -6,11 +8,6 @@ fn svg_of(sale: Sale, seed: u64 = 1) -> Text {
   var bytes = List<u8>()
   write(sale, seed, piece => bytes.extend(piece))
   bytes.into_text() else panic("the score isn't UTF-8")
-}
-
-fn between(text: Str, before: Str, after: Str) -> Text {
-  (_, rest) = text.cut_text(before)
-  (rest else panic("there's no {before}")).cut_text(after).0
 }
 
 // A piece of furniture in a tune, as it's read back from the SVG.
@@ -79,4 +76,101 @@ test "the seed decides the scratches, and leaves the notes alone" (seed: u32) {
   expect svg == svg_of(sale, seed)
   expect svg != other
   expect drawn_notes(svg) == drawn_notes(other)
+}
+
+// The notes, holes and breaths that the WAV is made from.
+fn marks_heard(sale: Sale) -> List<Mark> {
+  sale.cues.filter_map(cue => match cue.event {
+    :note(note) | :hole(note) => some(Mark {
+      name: sale.lots[note.lot],
+      is_pale: cue.event is :hole(_),
+      start: cue.start,
+      beats: note.beats,
+      length: cue.length,
+    })
+    :breath => some(Mark { name: ",", start: cue.start, length: cue.length })
+    else => none
+  })
+}
+
+// The tenths of a second in a time such as 12:05.5.
+fn tenths_in(edge: Str) -> Int? {
+  (minutes, some(seconds)) = edge.cut(':') else return none
+  if seconds.size != 4 or seconds[0] > '5' or seconds[2] != '.' { return none }
+  600 * (try minutes.to_int()) + (try seconds.replace(".", "").to_int())
+}
+
+fn is_rising<T: Ordered>(values: [T]) -> Bool {
+  List.filled_by(values.size, i => i == 0 or values[i - 1] < values[i]).all(rises => rises)
+}
+
+// Checks that someone who reads the score would expect just what's heard, at the times it's heard.
+fn check_reading(text: Str) {
+  sale = sale_of(text)
+  svg = svg_of(sale)
+  pictures = reader.read(svg)
+  expect pictures.flat_map(picture => picture.marks) == marks_heard(sale)
+
+  // The frames run from left to right and then down, and so do the marks in them.
+  [page_right, page_bottom] = between(svg, "viewBox=\"0 0 ", "\"")
+      .words()
+      .filter_map(size => size.to_int())
+    else panic("the page has no size")
+  expect is_rising(pictures.map(picture => picture.place))
+  for picture in pictures {
+    expect picture.place.0 + 300 < page_bottom and picture.place.1 + 400 < page_right
+    expect is_rising([0] + picture.columns + [400])
+    expect tenths_in(picture.edge) == picture.start / 4410
+  }
+
+  // Each lot keeps the height that it's listed at, above the lot before it.
+  pieces = pictures.filter(picture => picture.scene == "").flat_map(picture => picture.pieces)
+  heights = pieces[..sale.lots.size].map(piece => piece.y)
+  expect is_rising(heights.reversed())
+  expect pieces.map(piece => piece.y)
+    == marks_heard(sale).filter_map(mark => heights[try sale.lots.find(mark.name)])
+}
+
+fn crates(count: Int) -> List<Text> { List.filled_by(count, lot => "crate{lot}") }
+
+type Holds = Int where 0 <= it <= 20
+type Word = play(lot: u8, holds: Holds) | breathe | new_row | going | sold(lot: u8) | card | key
+
+// Any script that he can get through.
+fn script_of(lots: LotCount, said: [Word]) -> Text {
+  names = crates(lots)
+  var text = "Lots: {names.join(" ")}\ncrate0", gone = Set<Int>()
+  for word in said {
+    match word {
+      :play(lot, holds) => text += " {names[Int(lot) % lots]}{"-".repeat(holds)}"
+      :breathe => text += " ,"
+      :new_row => text += "\n"
+      :going => text += " Going."
+      :sold(lot) => if gone.add(Int(lot) % lots) { text += " Sold {names[Int(lot) % lots]}." }
+      :card => text += " \"Hm.\""
+      :key => text += " Key."
+    }
+  }
+
+  text
+}
+
+test "a reader of any score expects what's heard" (lots: LotCount, said: List<Word>) {
+  check_reading(script_of(lots, said))
+}
+
+test "a reader can follow a list of any length, before and after it's sold" {
+  names = crates(each(1..53))
+  row = names.join(" - , ")
+  check_reading("Lots: {names.join(" ")}\n{row}. {"Sold. ".repeat(names.size)} Going")
+}
+
+test "a reader can follow the fastest row, a very long rest and a sale of over an hour" {
+  check_reading(
+    each(
+      "Lots: bed, lamp. lamp - , bed. Sold.{" Going.".repeat(291)}",
+      "Lots: bed, lamp. Sold bed. lamp bed{"-".repeat(100)} lamp{"-".repeat(100)}",
+      "Lots: bed. {"bed------- ".repeat(1400)}",
+    )
+  )
 }

@@ -1,0 +1,115 @@
+// Reads a score as a person would, from what's printed in its frames. The time comes from counting
+// dashes and commas at the printed tempo, and never from the samples that a note is marked with.
+
+// Something in a tune. A breath is named ",".
+pub data Mark { name: Text, is_pale: Bool = false, start: Int, beats: Int = 1, length: Int }
+
+// A silhouette, with its feet at (x, y).
+pub data Piece { shape: Text, is_pale: Bool, x: Int, y: Int }
+
+pub data Picture {
+  place: (Int, Int),       // The frame's top and left, on the page.
+  start: Int,              // The sample that the reader has counted to.
+  edge: Text = "",         // The time that's printed on the film's edge.
+  scene: Text = "",        // This is "gavel", "card", "key" or "end", unless it's a tune.
+  words: List<Text> = [],  // A tune's heading, or a scene's lines.
+  marks: List<Mark> = [],
+  columns: List<Int> = [],  // Where each mark is, across the frame.
+  pieces: List<Piece> = [],
+  rings: Int = 0,
+}
+
+pub fn between(text: Str, before: Str, after: Str) -> Text {
+  (_, rest) = text.cut_text(before)
+  (rest else panic("there's no {before}")).cut_text(after).0
+}
+
+fn attribute(tag: Str, name: Str) -> Text {
+  if tag.contains(" {name}=\"") { between(tag, " {name}=\"", "\"") } else { "" }
+}
+
+fn integer(text: Str) -> Int { text.to_int() else panic("{text} isn't an integer") }
+
+fn numbers(text: Str) -> List<F64> {
+  text.words().map(word => word.to_float() else panic("{word} isn't a number"))
+}
+
+fn translation(tag: Str) -> (Int, Int) {
+  (
+    integer(between(tag, "translate(", " ")),
+    integer(between(between(tag, "translate(", "\""), " ", ")")),
+  )
+}
+
+// How many whole dashes a dashed line has room for.
+fn count_dashes(tag: Str) -> Int {
+  [length] = numbers(attribute(tag, "d").cut('h').1 else "") else panic("it isn't level")
+  [dash, gap] = numbers(attribute(tag, "stroke-dasharray")) else panic("it isn't dashed")
+  [offset] = numbers(attribute(tag, "stroke-dashoffset")) else panic("it has no offset")
+  expect dash > 0.0 and gap > 0.0 and attribute(tag, "stroke-width") == "6"
+  var count = 0
+  while F64(count) * (dash + gap) - offset + dash <= length { count += 1 }
+  count
+}
+
+// `beat` is in samples, and `clock` is the sample that the marks so far end at.
+type Reader { beat: Int = 0, clock: Int = 0, dashes: Int = 0 }
+
+fn Reader.set_tempo(edit self, per_minute: Int) { @beat = 60 * 44_100 / per_minute }
+
+fn Reader.count(edit self, edit picture: Picture, name: Str, is_pale: Bool, x: Int) {
+  beats = 1 + replace(edit @dashes, 0)
+  picture.marks.push(Mark { name, is_pale, start: @clock, beats, length: beats * @beat })
+  picture.columns.push(x)
+  @clock += beats * @beat
+}
+
+// Takes in one tag of a frame, with the words that follow it.
+fn Reader.look(edit self, tag: Str, edit picture: Picture) {
+  words = tag.cut('>').1 else ""
+  class = attribute(tag, "class")
+  if attribute(tag, "href").cut_last('-') is (shape, some(look)) {
+    (x, y) = translation(tag)
+    picture.pieces.push(Piece { shape: shape[1..], is_pale: look == "patch", x, y })
+  } else if tag.contains("stroke-dasharray") {
+    piece = picture.pieces.last() else panic("the dashes follow nothing")
+    expect attribute(tag, "stroke") == if piece.is_pale { "#f3e9cf" } else { "#1c1510" }
+    @dashes = count_dashes(tag)
+  } else if class == "spoken" or class == "struck" {
+    piece = picture.pieces.last() else panic("the word is under nothing")
+    expect piece.is_pale == (class == "struck")
+    @count(edit picture, words, piece.is_pale, piece.x)
+  } else if class == "comma" {
+    @count(edit picture, words, false, integer(attribute(tag, "x")))
+  } else if class == "tempo" {
+    @set_tempo(integer(words.trim_suffix(" to the minute")))
+  } else if class == "edge" {
+    picture.edge = words
+  } else if class == "ring" {
+    picture.rings += 1
+  } else if class is "gavel" | "card" | "key" | "end" {
+    // A picture doesn't show how long it's held, so here the reader has to be told.
+    picture.scene = class
+    @clock += integer(attribute(tag, "data-length"))
+  } else if tag.starts_with("text ") {
+    picture.words.push(words)
+    if words == "The lots" { @set_tempo(180) }
+  }
+}
+
+pub fn read(svg: Str) -> List<Picture> {
+  var reader = Reader {}, pictures = List<Picture>(), strip = (0, 0)
+  tags = between(svg, "</defs>", "</svg>").split('<').list()
+  for at, tag in tags {
+    if not tag.starts_with("g transform=\"translate(") {
+      if edit pictures.last() is some(picture) { reader.look(tag, edit picture) }
+    } else if tags[at + 1].contains("url(#gate)") {
+      (x, y) = translation(tag)
+      pictures.push(Picture { place: (strip.1 + y, strip.0 + x), start: reader.clock })
+    } else {
+      strip = translation(tag)
+    }
+  }
+
+  pictures
+}
