@@ -174,3 +174,68 @@ test "a reader can follow the fastest row, a very long rest and a sale of over a
     )
   )
 }
+
+// The pictures that interrupt the tune.
+fn scenes_in(text: Str) -> List<Picture> {
+  reader.read(svg_of(sale_of(text))).filter(picture => picture.scene != "")
+}
+
+test "every gavel shows just the lots that are gone, in a room that rings further" {
+  names = crates(each(1, 7, 12, 52))
+
+  // They're sold out of order. Five has no factor in common with any of those sizes.
+  order = List.filled_by(names.size, turn => (3 + 5 * turn) % names.size)
+  sales = order.map(lot => "Sold {names[lot]}.").join(" ")
+  gavels = scenes_in("Lots: {names.join(" ")}. {sales}").filter(picture => picture.scene == "gavel")
+  expect gavels.size == names.size
+  for turn, gavel in gavels {
+    expect gavel.words == ["SOLD!", "The {names[order[turn]]}."]
+    expect gavel.pieces.map(piece => piece.is_pale)
+      == List.filled_by(names.size, lot => order[..turn + 1].has(lot))
+    expect is_rising(gavel.pieces.map(piece => (-piece.y, piece.x)))
+    expect gavel.pieces.all(piece => 0 < piece.x < 400 and 0 < piece.y <= 250)
+  }
+
+  rings = gavels.map(gavel => gavel.rings)
+  expect rings.is_sorted() and Set.of(rings).size == min(names.size, 7)
+}
+
+test "the headings, the cards, the key and the end say what's happening" {
+  text = "Lots: bed. bed. Going. \"Any more?\" Sold. Gone to Ann. Key"
+  expect reader.read(svg_of(sale_of(text)))
+      .map(picture => "{picture.scene}: {picture.words.join(" ")}")
+    == [
+      ": The lots",
+      ": ",
+      ": Going…",
+      "card: “Any more?”",
+      "gavel: SOLD! The bed.",
+      "card: “Curious. I have one just like it.”",
+      "gavel: SOLD! The house itself, to Ann.",
+      "key: His own door key. It fits.",
+      "end: The End",
+    ]
+}
+
+test "every piece has its own shape, in ink and as a pale patch" {
+  names = [
+    "wardrobe", "bed", "clock", "chair", "lamp", "table", "mirror", "sofa", "piano", "vase",
+    "trunk", "cradle", "crate",
+  ]
+  row = names.join(" ")
+  svg = svg_of(sale_of("Lots: {row}. {row}. {"Sold. ".repeat(names.size)} Going. Key"))
+
+  // A viewer would draw nothing for a reference that leads nowhere.
+  for link in ["href=\"#", "url(#"] {
+    ids = svg.split_text(link)[1..].map(rest => rest.cut('"').0.cut(')').0)
+    for id in Set.of(ids) { expect svg.count(" id=\"{id}\"") == 1 }
+  }
+
+  var outlines = Set<Text>()
+  for piece in reader.read(svg).flat_map(picture => picture.pieces)[..names.size] {
+    outline = between(svg, "<g id=\"{piece.shape}-ink\"><path class=\"ink\" d=\"", "\"")
+    patch = between(svg, "<g id=\"{piece.shape}-patch\">", "</g>")
+    expect patch.contains("class=\"pale\" d=\"{outline}\"") and not patch.contains("\"ink\"")
+    expect outlines.add(outline)
+  }
+}
