@@ -80,6 +80,14 @@ fn save(output: Output, performance: sale.Sale, seed: u64) {
 }
 
 fn run(options: Options) {
+  // The sound and the score are of one sale, so nothing is saved if the script has a mistake.
+  claim sale_from.calls.size <= 1
+  claim before save(_, performance, seed) {
+    seed == options.seed and any sale_from(_) returned conducted { conducted == performance }
+  }
+
+  claim never uses files except [files.read, save]
+
   one_place = Failure.bad_files("the sound and the score can't go to the same place")
   if options.wav is some(wav) and options.svg is some(svg) and wav.text() == svg.text() {
     fail one_place

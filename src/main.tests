@@ -1,5 +1,5 @@
 // These tests run the real main on a simulated machine.
-import server/scenarios { CommandResult, read_file, read_file_bytes, run_command }
+import server/scenarios { CommandResult, read_file, read_file_bytes, run_command, write_file }
 
 const script = "Lots: bed, lamp.\nlamp bed\n"
 
@@ -56,5 +56,51 @@ test "the score doesn't overwrite the sound" with scenarios {
     expect run_command("in --wav - --svg -") == refused
     expect run_command("in --wav a --svg ./a") == refused
     expect saved("a").starts_with("RIFF")
+  })
+}
+
+// The sound and the score that the command should make of `script`.
+fn files_for(seed: u64) -> (List<u8>, List<u8>) {
+  performance = sale.conduct(patter.parse(script))
+  var wav = List<u8>(), svg = List<u8>()
+  soundtrack.write(performance, seed, piece => wav.extend(piece))
+  score.write(performance, seed, piece => svg.extend(piece))
+  (wav, svg)
+}
+
+test "both files come from the seed, which is 1927 unless it's given" with scenarios {
+  (arguments, seed) = each(("in", u64(1927)), ("in --seed 7", u64(7)))
+  with_tool(() => {
+    expect run_command(arguments) == CommandResult {}
+    expect (saved("sale.wav"), saved("sale.svg")) == files_for(seed)
+  })
+}
+
+test "a run that's refused leaves the earlier files alone" with scenarios {
+  with_tool(() => {
+    write_file("sale.wav", "old sound")
+    write_file("sale.svg", "old score")
+    expect run_command("-", input: "{script}Sold bed. Sold bed")
+      == failure(1, "line 3: that lot is sold already")
+    expect run_command("-", input: [0xff]) == failure(1, "the script isn't UTF-8 text")
+    expect run_command("in --seed x").exit_code == 2
+    expect read_file("sale.wav") == "old sound" and read_file("sale.svg") == "old score"
+  })
+}
+
+test "a script isn't overwritten for having an output's usual name" with scenarios {
+  name = each("sale.wav", "sale.svg")
+  with_tool(() => {
+    write_file(name, script)
+    expect run_command(name) == failure(2, "that would overwrite the script")
+    expect read_file(name) == script
+  })
+}
+
+test "the sound stays if the score can't be saved" with scenarios {
+  with_tool(() => {
+    expect run_command("in --wav a.wav --svg x/a.svg")
+      == failure(3, "\"x/a.svg\": no such file or folder")
+    expect saved("a.wav") == files_for(1927).0
   })
 }

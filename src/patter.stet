@@ -30,7 +30,7 @@ const keywords: List<Text> = ["lots", "going", "once", "twice", "sold", "gone", 
 const honorifics: List<Text> = ["mr", "mrs", "ms", "dr", "rev", "st"]
 const lots_come_first = "he has to list the lots first, as in: Lots: wardrobe, bed, clock"
 
-pub fn parse(text: Str) -> Script {
+pub fn parse(text: Str) -> Script uses nothing {
   var lots: Lots? = none, calls = List<Said>()
   for index, words in text.trim_prefix("\u{feff}").lines() {
     var line = Line { number: index + 1, scanner: scan.new(words) }

@@ -270,7 +270,7 @@ fn Auctioneer.say(edit self, call: Call, edit sale: Sale) {
   }
 }
 
-pub fn conduct(script: Script) -> Sale {
+pub fn conduct(script: Script) -> Sale uses nothing {
   // Title cards aside, the cues are what the script means, with nothing added or left out.
   claim if succeeds {
     result.lots == script.lots

@@ -71,7 +71,7 @@ fn draw_top(height: Int) -> Html {
 }
 
 // Passes the SVG to `add` a strip at a time.
-pub fn write<E>(sale: Sale, seed: u64, add: fn([u8]) fails E) {
+pub fn write<E>(sale: Sale, seed: u64, add: fn([u8]) fails E) uses nothing {
   var rng = random.new(seed)
   all_frames = frames.cut(sale.cues)
   strips = all_frames.size.ceil_div(frames_per_strip)

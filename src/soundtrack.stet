@@ -29,7 +29,7 @@ fn sound_of(cue: Cue, piano: Piano, seed: u64) -> List<F64> {
 }
 
 // Passes the WAV to `add` in pieces, since a long one wouldn't fit in memory.
-pub fn write<E>(sale: Sale, seed: u64, add: fn([u8]) fails E) {
+pub fn write<E>(sale: Sale, seed: u64, add: fn([u8]) fails E) uses nothing {
   // Every cue is sounded, in order, when the WAV has reached the sample that it starts at.
   claim before sound_of(cue, _, _) {
     sale.cues.get(sound_of.calls.size) == cue and wav.put_sample.calls.size == cue.start
