@@ -68,3 +68,61 @@ test "any jumble of patter is read or refused" (picks: List<u8>, noise: Text) {
   _ = complaint("Lots: bed, lamp\n{jumble}{noise}")
   _ = complaint("Lots{jumble}{noise}")
 }
+
+type Holds = Int where 0 <= it <= 20
+type Sound = note(lot: u8, holds: Holds) | breath
+
+type Sentence =
+  | tune(first: Sound, rest: List<Sound>)
+  | again
+  | sale(lot: u8?, has_buyer: Bool)
+  | aside
+  | door
+
+// A sentence in his words, and the call that it should be read as.
+fn written(sentence: Sentence, lots: Int) -> (Text, Call) {
+  match sentence {
+    :tune(first, rest) => {
+      var words = List<Text>(), steps = List<Step>()
+      for sound in [first] + rest {
+        if sound is :note(lot, holds) {
+          words.push("Crate{Int(lot) % lots}{" -".repeat(holds)}")
+          steps.push(play(Int(lot) % lots, 1 + holds))
+        } else {
+          words.push(",")
+          steps.push(:breathe)
+        }
+      }
+
+      (words.join(" "), :row(steps))
+    }
+    :again => ("Going", :going)
+    :sale(pick, has_buyer) => {
+      lot: Lot? = if pick is some(number) { Int(number) % lots } else { none }
+      what: Text = if lot is some(named) { ", the crate{named}" } else { "" }
+      if has_buyer {
+        ("Sold{what}, to Dr. Crate0", :sold(lot, "Dr. Crate0"))
+      } else {
+        ("Sold{what}", :sold(lot, ""))
+      }
+    }
+    :aside => ("\"Going, crate0?\"", :card("Going, crate0?"))
+    :door => ("Key", :key)
+  }
+}
+
+test "what's written is what's read, for a list of any length" (
+  lots: scale.LotCount,
+  sentences: List<(Sentence, Bool)>,
+) {
+  names = List.filled_by(lots, lot => "crate{lot}")
+  var text = "Lots: {names.join(", ")}", expected = List<Said>(), line = 1
+  for (sentence, starts_line) in sentences {
+    (words, call) = written(sentence, lots)
+    if starts_line { line += 1 }
+    text += if starts_line { "\n{words}" } else { ". {words}" }
+    expected.push(Said { line, call })
+  }
+
+  expect parse(text) == Script { lots: names, calls: expected }
+}
