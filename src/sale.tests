@@ -103,6 +103,12 @@ test "a title card interrupts after a sale, unless the script has its own" {
   expect cards("Sold bed. \"Pity.\" Sold chair. lamp") == ["Pity.", "Mine has one short leg, too."]
 }
 
+test "a card, a gavel, the key and the end each take their time" {
+  // The card has five characters in six bytes.
+  lengths = sale_of("Sold bed. \"Olé!?\" Key").cues[5..].map(cue => cue.length)
+  expect lengths == [1500, 1200, 3200, 2500].map(ms => 441 * ms / 10)
+}
+
 const sample: [u8] = embed "../samples/house-clearance.txt"
 
 test "the sample ends with only the gavel and his door key" {

@@ -108,24 +108,47 @@ test "each gavel rings on for longer than the last" {
   for i in 1..5 { expect tails[i] > 1.2 * tails[i - 1] }
 }
 
-// room.tests shows that each of these rooms rings for longer than the last.
-test "each gavel of a long sale lands in a room with one lot fewer" {
-  names = crates(52)
-  sale = sale_of("Lots: {names.join(" ")}. {names.map(name => "Sold {name}.").join(" ")}")
-  levels = record(sale, 1)
-  lift = signal.samples(effects.gavel_lift)
-  gavels = sale.cues.filter(cue => cue.event is :gavel(_, _))
-  expect gavels.size == 52
-  for earlier, cue in gavels {
-    var rng = random.stream(1, cue.start), saleroom = Room(room.echo_after(earlier + 1, 52))
-    var bytes = List<u8>()
-    blow = effects.gavel(edit rng)
-    for at in lift..cue.length {
-      wav.put_sample(edit bytes, saleroom.hear(blow.get(at) else 0.0))
+// A plain model: lays every sound on one long track, and then plays that in the room.
+fn mix(sale: Sale, seed: u64) -> List<F64> {
+  piano = Piano(sale.lots.size, seed)
+  lift = signal.samples(0.3)
+  var track = List.filled(sale.length, 0.0), volumes = List.filled(sale.length, 1.0)
+  var gone_from = Map.of_pairs([(0, 0)]), gone = 0
+  for cue in sale.cues {
+    var rng = random.stream(seed, cue.start), sound = List<F64>()
+    if cue.event is :note(note) { sound = piano.play(note.lot, cue.start, cue.length) }
+    if cue.event is :key { sound = effects.door_key(edit rng) }
+    if cue.event is :gavel(lot, _) {
+      sound = effects.gavel(edit rng)
+      if lot is not none { gone += 1 }
+      gone_from[cue.start + lift] = gone
+      for at in 0..lift { volumes[cue.start + at] = signal.fade_out(lift - at, lift) }
     }
 
-    expect during(levels, cue)[lift..] == levels_in(bytes)
+    for at, level in sound { track[cue.start + at] += level }
   }
+
+  fade = signal.samples(1.25)
+  for left in 1..fade { volumes[sale.length - left] = signal.fade_out(left, fade) }
+
+  var bytes = List<u8>(), saleroom = Room(room.echo_after(0, sale.lots.size))
+  for at, level in track {
+    if gone_from.get(at) is some(sold) { saleroom = Room(room.echo_after(sold, sale.lots.size)) }
+    wav.put_sample(edit bytes, volumes[at] * saleroom.hear(level))
+  }
+
+  levels_in(bytes)
+}
+
+// room.tests shows that each of these rooms rings for longer than the last.
+test "every sound of a long sale is in the WAV, and each gavel lands in an emptier room" {
+  names = crates(52)
+  sales = names.map(name => "{name} crate0 crate51. Sold {name}.").join(" ")
+  sale =
+    sale_of("Lots: {names.join(" ")}. crate9 -,{" going".repeat(291)}. {sales} Going. Sold. Key")
+  (levels, expected) = (record(sale, 5), mix(sale, 5))
+  expect levels.size == expected.size
+  expect sale.cues.filter(cue => during(levels, cue) != during(expected, cue)) == []
 }
 
 test "a note is heard to its last beat, however long or quick" {
