@@ -16,6 +16,7 @@ pub data Picture {
   marks: List<Mark> = [],
   columns: List<Int> = [],  // Where each mark is, across the frame.
   pieces: List<Piece> = [],
+  rails: List<Int> = [],  // Their heights.
   rings: Int = 0,
 }
 
@@ -68,12 +69,20 @@ fn Reader.count(edit self, edit picture: Picture, name: Str, is_pale: Bool, x: I
 fn Reader.look(edit self, tag: Str, edit picture: Picture) {
   words = tag.cut('>').1 else ""
   class = attribute(tag, "class")
+  if tag.starts_with("text ") and class != "edge" {
+    [x, y] = numbers("{attribute(tag, "x")} {attribute(tag, "y")}") else panic("it has no place")
+    expect 0.0 < x < 400.0 and 0.0 < y < 300.0
+  }
+
   if attribute(tag, "href").cut_last('-') is (shape, some(look)) {
     (x, y) = translation(tag)
+    expect 0.3 < numbers(between(tag, "scale(", ")"))[0] < 1.1
     picture.pieces.push(Piece { shape: shape[1..], is_pale: look == "patch", x, y })
   } else if tag.contains("stroke-dasharray") {
     piece = picture.pieces.last() else panic("the dashes follow nothing")
     expect attribute(tag, "stroke") == if piece.is_pale { "#f3e9cf" } else { "#1c1510" }
+    [x, y] = numbers(between(attribute(tag, "d"), "M", "h")) else panic("they start nowhere")
+    expect 0.0 < x - F64(piece.x) < 40.0 and 0.0 < F64(piece.y) - y < 40.0
     @dashes = count_dashes(tag)
   } else if class == "spoken" or class == "struck" {
     piece = picture.pieces.last() else panic("the word is under nothing")
@@ -85,6 +94,8 @@ fn Reader.look(edit self, tag: Str, edit picture: Picture) {
     @set_tempo(integer(words.trim_suffix(" to the minute")))
   } else if class == "edge" {
     picture.edge = words
+  } else if class == "rail" {
+    picture.rails.push(integer(between(tag, "M0 ", "h400")))
   } else if class == "ring" {
     picture.rings += 1
   } else if class is "gavel" | "card" | "key" | "end" {

@@ -117,16 +117,32 @@ fn check_reading(text: Str) {
       .filter_map(size => size.to_int())
     else panic("the page has no size")
   expect is_rising(pictures.map(picture => picture.place))
-  for picture in pictures {
+  for at, picture in pictures {
+    if pictures.get(at + 1) is some(next) {
+      expect next.place.0 > picture.place.0 + 300 or next.place.1 > picture.place.1 + 400
+    }
+
     expect picture.place.0 + 300 < page_bottom and picture.place.1 + 400 < page_right
     expect is_rising([0] + picture.columns + [400])
     expect tenths_in(picture.edge) == picture.start / 4410
+
+    // Every beat of a frame has the same room, to within rounding, and it's enough for a piece.
+    gaps = List.filled_by(
+      max(picture.marks.size - 1, 0),
+      i => (picture.columns[i + 1] - picture.columns[i]) / picture.marks[i].beats,
+    )
+    expect gaps.all(gap => gap >= 45 and (gap - gaps[0]).abs() <= 2)
   }
 
   // Each lot keeps the height that it's listed at, above the lot before it.
   pieces = pictures.filter(picture => picture.scene == "").flat_map(picture => picture.pieces)
   heights = pieces[..sale.lots.size].map(piece => piece.y)
   expect is_rising(heights.reversed())
+  rails = List
+    .filled_by(heights.size, lot => lot)
+    .filter(lot => lot > 0 and (heights.size <= 14 or lot % 7 == 0))
+    .map(lot => heights[lot])
+  expect pictures.all(picture => picture.scene != "" or picture.rails == rails)
   expect pieces.map(piece => piece.y)
     == marks_heard(sale).filter_map(mark => heights[try sale.lots.find(mark.name)])
 }
@@ -231,10 +247,14 @@ test "every piece has its own shape, in ink and as a pale patch" {
     for id in Set.of(ids) { expect svg.count(" id=\"{id}\"") == 1 }
   }
 
+  // They're all drawn in order each time: in the list, in the row, at each gavel and as holes.
+  shapes = reader.read(svg).flat_map(picture => picture.pieces).map(piece => piece.shape)
+  expect shapes.chunks(names.size).all(drawn => drawn == shapes[..names.size])
+
   var outlines = Set<Text>()
-  for piece in reader.read(svg).flat_map(picture => picture.pieces)[..names.size] {
-    outline = between(svg, "<g id=\"{piece.shape}-ink\"><path class=\"ink\" d=\"", "\"")
-    patch = between(svg, "<g id=\"{piece.shape}-patch\">", "</g>")
+  for shape in shapes[..names.size] {
+    outline = between(svg, "<g id=\"{shape}-ink\"><path class=\"ink\" d=\"", "\"")
+    patch = between(svg, "<g id=\"{shape}-patch\">", "</g>")
     expect patch.contains("class=\"pale\" d=\"{outline}\"") and not patch.contains("\"ink\"")
     expect outlines.add(outline)
   }

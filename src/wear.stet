@@ -64,3 +64,15 @@ pub fn age_frame(picture: Html, edit rng: Rng) -> Html {
 pub fn age_strip(width: Int, edit rng: Rng) -> List<Html> {
   List.filled_by(rng.between(1, 3), _ => scratch(edit rng, width))
 }
+
+test "the wear never blots out the picture" (seed: u64) {
+  var rng = random.new(seed)
+  (_, some(over)) = age_frame("<g id=\"picture\"/>", edit rng)
+      .text()
+      .cut_text("<g id=\"picture\"/></g>")
+    else panic("the picture is gone")
+  for tag in over.split('<').filter(tag => not tag.is_blank() and not tag.contains("#vignette")) {
+    strength = tag.cut_text(" opacity=\"").1?.cut('"').0.to_float() else panic("it's opaque")
+    expect strength < if tag.starts_with("rect ") { 0.25 } else { 0.8 }
+  }
+}
