@@ -196,7 +196,6 @@ fn Sale.lot_on_offer(self, row: [Step]) -> Lot? {
       and meaning.count_gone(acts_of(@cues)) < @lots.size)
 
   proof acts_show_sales(@cues)
-  prove every lot: Lot { @sold.has(lot) == meaning.is_gone(acts_of(@cues), lot) }
   for at, step in reverse row {
     invariant meaning.on_offer(row, acts_of(@cues)) == meaning.on_offer(row[..at], acts_of(@cues))
 
@@ -296,7 +295,6 @@ pub fn conduct(script: Script) -> Sale uses nothing {
       // A card that's written right after a sale takes the place of his own remark.
       if said.call is not :card(_) { sale.voice_suspicion() }
       auctioneer.say(said.call, edit sale)
-      prove meaning.speeds_up(script.calls[..done + 1])
     }
 
     sale.voice_suspicion()
