@@ -3,6 +3,7 @@
 ## Open questions about the spec
 - Which object does a bare "Sold" sell? Here it's the last lot of the latest row that's still in the room. A script can also name one.
 - Does "Going" keep getting faster after a sale? Here it does, and only a new row goes back to the opening tempo.
+- Is selling the house a sale for rule 6? Here it isn't: the room is empty already, so the echo stays at its fullest, and that gavel can fall more than once.
 
 ## Rules that must always hold
 1. Once a lot is sold, its note is never heard again. Until then, it always is.
@@ -16,6 +17,7 @@
 ## Other rules
 - A script can have 52 lots, which is all that a piano has of the scale. Up to 14 start from the A below middle C, and longer lists start lower.
 - A row can be repeated 291 times running, when a beat is down to a hundredth of a second. A sale can last about 13.5 hours, which is all that a WAV holds. More is refused, even if only the score is wanted.
+- A beat is rounded down to whole samples, so what's heard can be faster than the printed tempo, by at most a quarter of a percent.
 - The words of his patter (lots, going, once, twice, sold, gone, to, key) can't be lots. "A", "an", "the" and "and" are skipped in the list.
 - It's a mistake to sell a lot twice, to say "Going" before any row, or to say a bare "Sold" when the room has lots and the latest row has none of them.
 - A comma at the end of a row is a breath, even in "lamp bed, going".
@@ -25,4 +27,4 @@
 - The music stops for a title card, for a second plus 40 ms a character. The seed doesn't choose his words.
 - He has eight suspicions at most, so with more lots than that, some sales pass without a card.
 - The key sounds only where the script says so. Every sale ends with 2.5 seconds for the echo, shown as "The End".
-- Nothing is saved if the script has a mistake, and the script is never overwritten. The WAV is saved first, and stays if the SVG then can't be.
+- Nothing is saved if the script has a mistake, and the script is never overwritten, even if it's redirected to standard input. The WAV is saved first, and stays if the SVG then can't be.
