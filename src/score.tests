@@ -110,6 +110,7 @@ fn check_reading(text: Str) {
   svg = svg_of(sale)
   pictures = reader.read(svg)
   expect pictures.flat_map(picture => picture.marks) == marks_heard(sale)
+  expect pictures.last()?.scene == "end"
 
   // The frames run from left to right and then down, and so do the marks in them.
   [page_right, page_bottom] = between(svg, "viewBox=\"0 0 ", "\"")
@@ -152,6 +153,9 @@ fn crates(count: Int) -> List<Text> { List.filled_by(count, lot => "crate{lot}")
 type Holds = Int where 0 <= it <= 20
 type Word = play(lot: u8, holds: Holds) | breathe | new_row | going | sold(lot: u8) | card | key
 
+// So few words can't reach the limits on "Going" or on a sale's length, which would be refused.
+type Words = List<Word> where it.size <= 64
+
 // Any script that he can get through.
 fn script_of(lots: LotCount, said: [Word]) -> Text {
   names = crates(lots)
@@ -171,7 +175,7 @@ fn script_of(lots: LotCount, said: [Word]) -> Text {
   text
 }
 
-test "a reader of any score expects what's heard" (lots: LotCount, said: List<Word>) {
+test "a reader of any score expects what's heard" (lots: LotCount, said: Words) {
   check_reading(script_of(lots, said))
 }
 
