@@ -1,5 +1,5 @@
-// What a script means, for the claim on `sale.conduct`. It's written from README.md, and shares no
-// code with the conductor, so that one slip can't change both.
+// What a script means, for the claim on `sale.conduct`. It follows README.md, and shares no code
+// with the conductor, so that one slip can't change both.
 import ./patter { Call, Note, Said, Step }
 import ./sale { Cue, Heading }
 import ./scale { Lot, LotCount }

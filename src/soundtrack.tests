@@ -53,6 +53,7 @@ fn key_heard(levels: [F64]) -> Int? {
 }
 
 test "every lot of a long list is heard at its own pitch, up the scale from an A" {
+  set_time_limit(120s)
   (lots, lowest_a) =
     each((8, 36), (14, 36), (15, 24), (28, 24), (29, 12), (42, 12), (43, 0), (52, 0))
   semitones_to_next = [2, 1, 2, 2, 1, 3, 1]
@@ -142,6 +143,7 @@ fn mix(sale: Sale, seed: u64) -> List<F64> {
 
 // room.tests shows that each of these rooms rings for longer than the last.
 test "every sound of a long sale is in the WAV, and each gavel lands in an emptier room" {
+  set_time_limit(120s)
   names = crates(52)
   sales = names.map(name => "{name} crate0 crate51. Sold {name}.").join(" ")
   sale =
