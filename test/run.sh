@@ -22,3 +22,18 @@ for source in - script; do
     cmp script original
   done
 done
+
+# Runs the command, and checks that it's refused for the reason that's given first.
+refused() {
+  reason=$1
+  shift
+  status=0
+  "$PROGRAM" "$@" 2> message || status=$?
+  [ "$status" -eq 2 ] && [ "$(cat message)" = "everything-must-go: $reason" ]
+}
+
+# The shell may have pointed standard input or output at the script, or at the other output.
+refused 'that would overwrite the script' script --svg - >> script
+refused 'that would overwrite the script' - --wav script <> script
+cmp script original
+refused "the sound and the score can't go to the same place" script --wav - --svg both > both
