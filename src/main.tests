@@ -59,6 +59,15 @@ test "the score doesn't overwrite the sound" with scenarios {
   })
 }
 
+test "a file that's named for both is left as it was" with scenarios {
+  with_tool(() => {
+    write_file("a", "old score")
+    expect run_command("in --wav a --svg ./a")
+      == failure(2, "the sound and the score can't go to the same place")
+    expect read_file("a") == "old score"
+  })
+}
+
 // The sound and the score that the command should make of `script`.
 fn files_for(seed: u64) -> (List<u8>, List<u8>) {
   performance = sale.conduct(patter.parse(script))
