@@ -1,7 +1,7 @@
 #!/usr/bin/env python3
 # Tries every way of giving the script with every pair of places for the sound and the score, by
 # their names, through links and through the standard streams. If all three are different files,
-# each has to end up holding just what it should. If not, the run has to be refused.
+# each has to end up with just what it should. If not, the run has to be refused and change nothing.
 import itertools, os, subprocess, tempfile
 from multiprocessing.pool import ThreadPool
 from pathlib import Path
@@ -43,7 +43,7 @@ def check(folder, source, stdout, outputs):
     wanted = {NAMES.get(name, stdout): MADE[option] for option, name in outputs.items()}
     if len(wanted) == len(outputs) and "script" not in wanted:
         return run.returncode == 0 and after == before | wanted
-    return run.returncode == 2 and after["script"] == SCRIPT
+    return run.returncode == 2 and after == before
 
 
 def goes_wrong(source, stdout, wav, svg):
