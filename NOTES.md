@@ -27,4 +27,5 @@
 - The music stops for a title card, for a second plus 40 ms a character. The seed doesn't choose his words.
 - He has eight suspicions at most, so with more lots than that, some sales pass without a card.
 - The key sounds only where the script says so. Every sale ends with 2.5 seconds for the echo, shown as "The End".
-- Nothing is saved if the script has a mistake, and the script is never overwritten, even if it's redirected to standard input. The WAV is saved first, and stays if the SVG then can't be.
+- Nothing is saved if the script has a mistake. The WAV is saved first, and stays if the SVG then can't be.
+- The script, the sound and the score have to be three different files, however they're named, linked or redirected. Otherwise the run is refused, and no file that was there is changed. Two names for one new file are only noticed once the WAV is in it, and a script that comes through a pipe can't be traced to its file.

@@ -1,6 +1,7 @@
 stet 55 sha384:26ddffcae810c9e652173bd82c143449b901fbec22662ef3d37be99e9c436ea6b13803723d2f2c6d0cbd96cded67af8a
 
 // All that this program may access. If its code needs more, stet check says what to add.
+// It looks at /dev/stdin and /dev/stdout to see which files the shell has put behind them.
 limits src/main.stet
-  may read $1
+  may read $1, /dev/stdin, /dev/stdout
   may edit $--wav, $--svg, sale.wav, sale.svg

@@ -28,8 +28,14 @@ data Output { format: Format, path: Path? }
 // The ways that a run can fail. Each one holds the message for the user.
 type Failure = bad_script(Text) | bad_files(Text) | write_failed(Text)
 
-// A script's bytes, and the file that they're from, unless that's a pipe or a terminal.
+// A script's bytes, and what they were read from, if the system can say.
 data Source { bytes: List<u8>, file: io.Stat? }
+
+// What the shell has connected a standard stream to. A stream still works on a system that has no
+// name for it, so there it's none.
+fn behind(stream: Path) -> io.Stat? {
+  io.stat(stream) catch _ { none }
+}
 
 // With no path it reads standard input, which the shell may have redirected from a file.
 fn read_source(path: Path?) -> Source {
@@ -37,14 +43,26 @@ fn read_source(path: Path?) -> Source {
     return Source { bytes: io.reader(named).read_all(), file: io.stat(named) }
   }
 
-  file = io.open_stdin() else return Source { bytes: io.read_stdin(), file: none }
+  file = io.open_stdin() else return Source { bytes: io.read_stdin(), file: behind("/dev/stdin") }
   Source { bytes: file.read_all(), file: file.stat() }
 }
 
-fn Source.is_at(self, path: Path?) -> Bool {
-  (some(script), some(place)) = (@file, path) else return false
-  found = io.stat(place) catch e { fail Failure.bad_files("{e}") }
-  found is some(file) and file.is_same_file(script)
+// What's at an output's place now, if anything is.
+fn Output.file(self) -> io.Stat? {
+  path = @path else return behind("/dev/stdout")
+  io.stat(path) catch e { fail Failure.bad_files("{e}") }
+}
+
+// Only a regular file keeps a script. A terminal or a socket can both give it and take an output.
+fn Output.overwrites(self, source: Source) -> Bool {
+  (some(file), some(script)) = (@file(), source.file) else return false
+  script.kind is :file and file.is_same_file(script)
+}
+
+// A device such as /dev/null keeps neither output, so it can take both.
+fn Output.shares_place(self, other: Output) -> Bool {
+  (some(file), some(others)) = (@file(), other.file()) else return false
+  file.kind is not :char_device and file.is_same_file(others)
 }
 
 fn sale_from(script: [u8]) -> sale.Sale {
@@ -52,11 +70,6 @@ fn sale_from(script: [u8]) -> sale.Sale {
   sale.conduct(patter.parse(text)) catch mistake {
     fail Failure.bad_script("line {mistake.line}: {mistake.message}")
   }
-}
-
-fn is_same_file(first: Path?, second: Path?) -> Bool {
-  (some(a), some(b)) = (first, second) else return false
-  io.is_same_file(a, b) catch e { fail Failure.bad_files("{e}") }
 }
 
 fn outputs(options: Options) -> List<Output> {
@@ -96,13 +109,14 @@ fn run(options: Options) {
   source = read_source(options.script.path()) catch e { fail Failure.bad_files("{e}") }
   performance = sale_from(source.bytes)
   wanted = outputs(options)
-  if wanted.any(output => source.is_at(output.path)) {
+  if wanted.any(output => output.overwrites(source)) {
     fail Failure.bad_files("that would overwrite the script")
   }
 
+  if wanted is [sound, picture] and sound.shares_place(picture) { fail one_place }
   for index, output in wanted {
     // Two spellings of a new file's name can only be matched once it exists.
-    if wanted[..index].any(saved => is_same_file(saved.path, output.path)) { fail one_place }
+    if wanted[..index].any(saved => saved.shares_place(output)) { fail one_place }
     save(output, performance, options.seed)
   }
 }

@@ -37,3 +37,4 @@ refused 'that would overwrite the script' script --svg - >> script
 refused 'that would overwrite the script' - --wav script <> script
 cmp script original
 refused "the sound and the score can't go to the same place" script --wav - --svg both > both
+"$PROGRAM" script --wav /dev/null --svg - > /dev/null
