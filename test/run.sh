@@ -38,3 +38,8 @@ refused 'that would overwrite the script' - --wav script <> script
 cmp script original
 refused "the sound and the score can't go to the same place" script --wav - --svg both > both
 "$PROGRAM" script --wav /dev/null --svg - > /dev/null
+
+# A name that's too long is a file that can't be saved, and not a wrong option.
+status=0
+"$PROGRAM" script --wav "$(printf '%0300d' 0)" 2> message || status=$?
+[ "$status" -eq 3 ]
