@@ -58,6 +58,15 @@ with ThreadPool(4) as pool:
     failures = list(itertools.compress(cases, pool.starmap(goes_wrong, cases)))
 assert not failures, f"{len(failures)} runs went wrong, such as {failures[:3]}"
 
+# However a place is unusable, and wherever that's found out, it's a failure to save.
+Path("script").write_bytes(SCRIPT)
+Path("loop").symlink_to("loop")
+for place in ["missing/a", "script/a", ".", "loop", "loop/a", "a" * 300]:
+    for operand, (wav, svg) in itertools.product(["script", "-"], [(place, "b"), ("b", place)]):
+        command = [PROGRAM, operand, "--wav", wav, "--svg", svg]
+        run = subprocess.run(command, input=SCRIPT, capture_output=True)
+        assert run.returncode == 3, f"{command[1:]} exits with {run.returncode}"
+
 # What's typed at a terminal isn't kept there, so the score can be printed on the same one.
 keyboard, terminal = os.openpty()
 with subprocess.Popen([PROGRAM, "-", "--svg", "-"], stdin=terminal, stdout=terminal) as typed:
