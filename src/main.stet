@@ -50,7 +50,7 @@ fn read_source(path: Path?) -> Source {
 // What's at an output's place now, if anything is.
 fn Output.file(self) -> io.Stat? {
   path = @path else return behind("/dev/stdout")
-  io.stat(path) catch e { fail Failure.bad_files("{e}") }
+  io.stat(path) catch e { fail Failure.write_failed("{e}") }
 }
 
 // Only a regular file keeps a script. A terminal or a socket can both give it and take an output.
