@@ -25,6 +25,14 @@ test "commas in the rest of his patter aren't breaths" {
     == [:row([play(2)]), :going, :going, :sold(none, ""), :key, :row([play(1)])]
 }
 
+test "a comma that touches a stop or a card isn't a breath, so it doesn't replace the row" {
+  tune = Call.row([play(2), play(1)])
+  expect calls("lamp bed. Going..., going…, gone!") == [tune, :going, :going, :sold(none, "")]
+  expect calls("lamp bed. Going, \"Any more?\", going")
+    == [tune, :going, :card("Any more?"), :going]
+  expect calls("\"Oh.\" , bed. , bed")[1..] == [Call.row([:breathe, play(1)])].repeat(2)
+}
+
 test "a sale may name its lot and its buyer" {
   expect calls(each("Sold lamp", "Sold, the lamp!", "Gone: lamp.")) == [:sold(2, "")]
   expect calls("Sold to No  9 # hm") == [:sold(none, "No 9")]
