@@ -119,16 +119,29 @@ fn written(sentence: Sentence, lots: Int) -> (Text, Call) {
   }
 }
 
-test "what's written is what's read, for a list of any length" (
+// What he may put between one sentence and the next.
+fn pauses_after(call: Call?) -> List<Text> {
+  var pauses: List<Text> = ["\n", "\r\n", " # Going.\n"]
+  for stop in [".", "!", "?", ";", "…", "...", "?!", " . . ."] {
+    pauses.extend(["{stop} ", "{stop}, ", "{stop},\n"])
+  }
+
+  if call is some(:going | :key | :card(_)) { pauses.extend([", ", ",\n"]) }
+  pauses
+}
+
+test "what's written is what's read, however it's punctuated and for a list of any length" (
   lots: scale.LotCount,
-  sentences: List<(Sentence, Bool)>,
+  sentences: List<(Sentence, u8)>,
 ) {
   names = List.filled_by(lots, lot => "crate{lot}")
   var text = "Lots: {names.join(", ")}", expected = List<Said>(), line = 1
-  for (sentence, starts_line) in sentences {
+  for (sentence, pick) in sentences {
     (words, call) = written(sentence, lots)
-    if starts_line { line += 1 }
-    text += if starts_line { "\n{words}" } else { ". {words}" }
+    pauses = pauses_after(expected.last()?.call)
+    pause = pauses[Int(pick) % pauses.size]
+    line += pause.count("\n")
+    text += "{pause}{words}"
     expected.push(Said { line, call })
   }
 
