@@ -20,7 +20,7 @@
 - A beat is rounded down to whole samples, so what's heard can be faster than the printed tempo, by at most a quarter of a percent.
 - The words of his patter (lots, going, once, twice, sold, gone, to, key) can't be lots. "A", "an", "the" and "and" are skipped in the list.
 - It's a mistake to sell a lot twice, to say "Going" before any row, or to say a bare "Sold" when the room has lots and the latest row has none of them.
-- A comma at the end of a row is a breath, even in "lamp bed, going".
+- A comma at the end of a row is a breath, even in "lamp bed, going". One that touches the stop or closing quote before it isn't, as in "Going..., going".
 - A sale has to end its sentence, and a buyer's name runs to that end. The stop in Mr., Mrs., Ms., Dr., Rev. or St. doesn't end it.
 - The echo is hushed for 0.3 seconds as he raises the gavel. Between gavels, the echo of unsold notes rings on through holes and breaths.
 - A held note has died away after six seconds, but keeps its whole length.

@@ -89,9 +89,15 @@ fn Line.eat_word(edit self, words: [Text]) -> Bool {
   words.has(@peek_word()) and not @read_word().is_empty()
 }
 
+// Takes a stop or a closing quote. A comma that touches it is punctuation too, and not a breath.
+fn Line.close_sentence(edit self) {
+  _ = @scanner.next()
+  _ = @scanner.eat(",")
+}
+
 // Skips the punctuation between sentences, and returns whether the line has another.
 fn Line.start_sentence(edit self) -> Bool {
-  _ = @scanner.eat_chars_while(c => c.is_space() or is_stop(c))
+  while @peek() is some(next) and is_stop(next) { @close_sentence() }
   @peek() is not none
 }
 
@@ -199,7 +205,8 @@ fn Line.read_buyer(edit self) -> Text {
 fn Line.read_card(edit self) -> Call {
   _ = @scanner.next()
   words = unicode.words(@scanner.eat_chars_while(c => not is_quote(c)))
-  if @scanner.next() is none { fail @mistake("a title card has no closing quote") }
+  if @scanner.is_at_end() { fail @mistake("a title card has no closing quote") }
   if words.is_empty() { fail @mistake("a title card has no words") }
+  @close_sentence()
   :card(words.join(" "))
 }
