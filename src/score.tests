@@ -66,6 +66,12 @@ test "a gavel's frame shows the room as that sale left it" {
   expect svg.contains(">The lamp, to Mr. Pike.<")
 }
 
+test "a gavel's caption ends with one stop" {
+  expect scenes_in("Lots: bed. Sold bed to a man from Baker St.")[0].words[1]
+    == "The bed, to a man from Baker St."
+  expect scenes_in("Lots: bed. Sold bed to Ann, \"Oh.\"")[0].words[1] == "The bed, to Ann."
+}
+
 test "a card's words can't become markup" {
   expect svg_of(sale_of("Lots: bed. \"<b> & co\"")).contains(">“&lt;b&gt; &amp; co”<")
 }
