@@ -72,6 +72,13 @@ test "a gavel's caption ends with one stop" {
   expect scenes_in("Lots: bed. Sold bed to Ann, \"Oh.\"")[0].words[1] == "The bed, to Ann."
 }
 
+test "a caption has the buyer's name and no stray punctuation, however the sale ends" {
+  buyer = each("Ann", "Mr. Pike", "Pike, Pike and Son", "Ann (again)", "the Rev")
+  ending = each("", ".", "!", "...", ",", " , ", ", ,", ",\nKey", ", # Hm", ", \"Oh.\"", ".,\nKey")
+  expect scenes_in("Lots: bed. Sold bed to {buyer}{ending}")[0].words
+    == ["SOLD!", "The bed, to {buyer}."]
+}
+
 test "a card's words can't become markup" {
   expect svg_of(sale_of("Lots: bed. \"<b> & co\"")).contains(">“&lt;b&gt; &amp; co”<")
 }
