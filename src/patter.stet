@@ -28,6 +28,7 @@ pub data Mistake { line: Int, message: Text }
 const articles: List<Text> = ["a", "an", "the"]
 const keywords: List<Text> = ["lots", "going", "once", "twice", "sold", "gone", "to", "key"]
 const honorifics: List<Text> = ["mr", "mrs", "ms", "dr", "rev", "st"]
+const around_a_name = ascii_set(", ")
 const lots_come_first = "he has to list the lots first, as in: Lots: wardrobe, bed, clock"
 
 pub fn parse(text: Str) -> Script uses nothing {
@@ -199,7 +200,7 @@ fn Line.read_buyer(edit self) -> Text {
     if honorifics.has(word) { _ = @scanner.eat(".") }
   }
 
-  unicode.words(@scanner.text_since(start)).join(" ")
+  unicode.words(@scanner.text_since(start)).join(" ").trim_chars(around_a_name)
 }
 
 fn Line.read_card(edit self) -> Call {

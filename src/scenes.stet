@@ -89,7 +89,7 @@ pub fn gavel(sale: Sale, cue: Cue, lot: Lot?, buyer: Str) -> Html {
     "The house itself"
   }
 
-  caption = if buyer.is_empty() { "{what}." } else { "{what}, to {buyer}." }
+  caption = if buyer.is_empty() { "{what}." } else { "{what}, to {buyer.trim_suffix(".")}." }
   """
     <use href="#room"/><g clip-path="url(#wall)">{draw_echo(sale, cue)}</g>{draw_stock(sale, cue)}
     <use href="#auctioneer"/><text class="sold" x="266" y="78">SOLD!</text>{draw_words(caption, floor_box)}
