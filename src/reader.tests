@@ -7,6 +7,9 @@ pub data Mark { name: Text, is_pale: Bool = false, start: Int, beats: Int = 1, l
 // A silhouette, with its feet at (x, y).
 pub data Piece { shape: Text, is_pale: Bool, x: Int, y: Int }
 
+// Where a line of the script's own words starts and ends, across the frame.
+pub data Span { left: F64, right: F64 }
+
 pub data Picture {
   place: (Int, Int),       // The frame's top and left, on the page.
   start: Int,              // The sample that the reader has counted to.
@@ -18,6 +21,7 @@ pub data Picture {
   pieces: List<Piece> = [],
   rails: List<Int> = [],  // Their heights.
   rings: Int = 0,
+  spans: List<Span> = [],
 }
 
 pub fn between(text: Str, before: Str, after: Str) -> Text {
@@ -40,6 +44,28 @@ fn translation(tag: Str) -> (Int, Int) {
     integer(between(tag, "translate(", " ")),
     integer(between(between(tag, "translate(", "\""), " ", ")")),
   )
+}
+
+// How wide Chromium draws the letters of Liberation Serif, in thousandths of the font's size. Each
+// is the wider of its upright and italic forms.
+const small_widths = [
+  500, 500, 444, 500, 444, 333, 500, 500, 278, 278, 500, 278, 778, 500, 500, 500, 500, 389, 389,
+  278, 500, 500, 722, 500, 500, 444,
+]
+
+const capital_widths = [
+  722, 667, 667, 722, 611, 611, 722, 722, 333, 444, 722, 611, 889, 722, 722, 611, 722, 667, 556,
+  611, 722, 722, 944, 722, 722, 611,
+]
+
+fn letter_width(c: Char) -> Int {
+  match c {
+    'a'..='z' => small_widths[Int(c) - 97]
+    'A'..='Z' => capital_widths[Int(c) - 65]
+    ' ' | '.' | ',' => 250
+    '箪' => 1000
+    else => 500  // That's a digit's width, and a fair guess for the rest.
+  }
 }
 
 // How many whole dashes a dashed line has room for.
@@ -72,6 +98,10 @@ fn Reader.look(edit self, tag: Str, edit picture: Picture) {
   if tag.starts_with("text ") and class != "edge" {
     [x, y] = numbers("{attribute(tag, "x")} {attribute(tag, "y")}") else panic("it has no place")
     expect 0.0 < x < 400.0 and 0.0 < y < 300.0
+    if attribute(tag, "font-size").to_float() is some(size) {
+      half = size * F64(words.char_list().sum(letter_width)) / 2000.0
+      picture.spans.push(Span { left: x - half, right: x + half })
+    }
   }
 
   if attribute(tag, "href").cut_last('-') is (shape, some(look)) {

@@ -208,6 +208,26 @@ test "a reader can follow the fastest row, a very long rest and a sale of over a
   )
 }
 
+// Checks that no name under a tune runs into the next, and that no words leave their frame.
+fn check_lettering(text: Str) {
+  for picture in reader.read(svg_of(sale_of(text))) {
+    expect picture.spans.all(span => 0.0 < span.left and span.right < 400.0)
+    if picture.scene == "" {
+      expect picture.spans.flat_map(span => [span.left, span.right].list()).is_sorted()
+    }
+  }
+}
+
+test "words don't run into each other, or off a card" {
+  check_lettering(
+    each(
+      "Lots: wardrobe, bed. bed bed bed bed bed wardrobe wardrobe -",
+      "Lots: hammock. {"hammock ".repeat(8)}",
+      "Lots: bed. \"H{"m".repeat(20)}.\"",
+    )
+  )
+}
+
 // The pictures that interrupt the tune.
 fn scenes_in(text: Str) -> List<Picture> {
   reader.read(svg_of(sale_of(text))).filter(picture => picture.scene != "")
