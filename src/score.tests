@@ -228,6 +228,14 @@ test "words don't run into each other, or off a card" {
   )
 }
 
+test "words of any letter and length keep to their own place" {
+  letter = each("abcdefghijklmnopqrstuvwxyz0箪".char_list())
+  name = "{letter}".repeat(each(2, 5, 8, 9, 30, 200))
+  rows = "{"{name} ".repeat(8)}. {name} {name}- {name}-- {name}-. {name} {name}-. {name}--------"
+  shouted = name.upper_ascii()
+  check_lettering("Lots: {name}. {rows}. \"{name}\" \"{shouted}\" Sold to {shouted}")
+}
+
 // The pictures that interrupt the tune.
 fn scenes_in(text: Str) -> List<Picture> {
   reader.read(svg_of(sale_of(text))).filter(picture => picture.scene != "")
