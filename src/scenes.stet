@@ -1,18 +1,13 @@
 // Draws the frames that interrupt the tune: the gavel, title cards, his door and the end.
 import markup
-import unicode
 import unicode/wrapping
 import ./furniture
+import ./lettering
 import ./sale { Cue, Sale }
 import ./scale { Lot }
 import ./silhouettes
 
 pub const definitions: Html = embed "scenes.svg"
-
-// A generous guess at how wide text is, in units of its font size, since the viewer picks the font.
-fn text_width(text: Str) -> F64 {
-  0.52 * F64(unicode.display_width(text)) + 0.3 * F64(text.char_list().count(unicode.is_upper))
-}
 
 // Where words go: the box is centered across the frame, and at the height `middle`.
 data TextBox { middle: F64, width: F64, height: F64, largest_size: F64 }
@@ -23,9 +18,12 @@ const line_spacing = 1.3
 fn fit(words: Str, box: TextBox) -> (List<Text>, F64) {
   var size = box.largest_size
   loop {
-    lines = wrapping.at_spaces(words, box.width / size, text_width)
+    lines = wrapping.at_spaces(words, box.width / size, lettering.width)
     is_short = F64(lines.size) * line_spacing * size <= box.height
-    if is_short and lines.all(line => size * text_width(line) <= box.width) { return (lines, size) }
+    if is_short and lines.all(line => size * lettering.width(line) <= box.width) {
+      return (lines, size)
+    }
+
     size *= 0.92
   }
 }

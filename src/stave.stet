@@ -3,6 +3,7 @@
 import markup
 import ./frames
 import ./furniture
+import ./lettering
 import ./patter { Lots, Note }
 import ./sale { Cue, Heading }
 import ./scale { Lot }
@@ -63,11 +64,17 @@ fn draw_note(note: Note, is_sold: Bool, lots: Lots, slot: Slot) -> Html {
       """)
   }
 
-  word = furniture.spoken(lots[note.lot])
-  size = (F64(slot.width) / (0.5 * F64(word.char_count()))).clamp(1.0, 15.0).to_fixed(1)
+  "{piece}{dashes}{draw_name(lots[note.lot], is_sold, x, slot)}"
+}
+
+// A name is centered on `x`, under its piece, unless it would then reach out of its slot.
+fn draw_name(name: Str, is_sold: Bool, x: Int, slot: Slot) -> Html {
+  word = furniture.spoken(name)
+  width = lettering.width(word)
+  size = min(15.0, (100.0 * F64(slot.width) / width).floor() / 100.0)
+  middle = max(F64(x), F64(slot.left) + size * width / 2.0)
   style = if is_sold { "struck" } else { "spoken" }
-  middle = if word.char_count() > 8 { slot.left + slot.width / 2 } else { x }
-  "{piece}{dashes}<text class=\"{style}\" x=\"{middle}\" y=\"283\" font-size=\"{size}\">{word}</text>"
+  "<text class=\"{style}\" x=\"{middle.to_fixed(1)}\" y=\"283\" font-size=\"{size}\">{word}</text>"
 }
 
 fn draw_cue(cue: Cue, lots: Lots, slot: Slot) -> Html {
