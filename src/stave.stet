@@ -17,9 +17,14 @@ fn rail_height(lot: Lot, lots: Lots) -> Int {
 
 // Heights are measured down from the top of the frame. The floor is at 250, and the tallest piece
 // needs 68 above its rail to stay clear of the heading at 35.
+pub proof fn every_lot_stands_in_the_frame(lot: Lot, lots: Lots) {
+  require lot < lots.size
+  claim 35 + 68 < rail_height(lot, lots) <= 250
+}
+
 pub proof fn later_lots_stand_higher(earlier: Lot, later: Lot, lots: Lots) {
   require earlier < later < lots.size
-  claim 35 + 68 < rail_height(later, lots) < rail_height(earlier, lots) <= 250
+  claim rail_height(later, lots) < rail_height(earlier, lots)
 }
 
 // A long list gets a rail only for each octave.
