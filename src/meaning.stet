@@ -119,3 +119,16 @@ pub spec fn acts_for(lots: LotCount, calls: [Said]) -> [Act] {
   acts_for(lots, earlier)
     + effect(last.call, latest_row(earlier), goings_after(earlier), acts_for(lots, earlier))
 }
+
+// Whether he may say each of these calls, after the ones before it.
+pub spec fn all_make_sense(lots: LotCount, calls: [Said]) -> Bool {
+  every at in 0..calls.size {
+    makes_sense(
+      calls[at].call,
+      latest_row(calls[..at]),
+      goings_after(calls[..at]),
+      acts_for(lots, calls[..at]),
+      lots,
+    )
+  }
+}

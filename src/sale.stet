@@ -179,6 +179,7 @@ fn Sale.play(edit self, heading: Heading, row: [Step]) {
 
 // Each lot sounds once as he lists it.
 fn Sale.list_lots(edit self) {
+  claim succeeds or fails Refusal.too_long
   claim if succeeds {
     acts_of(@cues) == acts_of(old @cues) + meaning.acts_for(@lots.size, [])
   }
@@ -224,6 +225,7 @@ fn Sale.show_card(edit self, words: Str) { @add(card_length(words), :card(words)
 
 // If the gavel has just fallen on a lot, he may have something to say about it.
 fn Sale.voice_suspicion(edit self) {
+  claim succeeds or fails Refusal.too_long
   claim if succeeds { acts_of(@cues) == acts_of(old @cues) }
 
   some(Cue { event: :gavel(some(lot), _), .. }) = @cues.last() else return
@@ -281,6 +283,13 @@ pub fn conduct(script: Script) -> Sale uses nothing {
     every at in 0..script.calls.size { meaning.speeds_up(script.calls[..at + 1]) }
   }
 
+  // He refuses a script that makes no sense, and gives no other reason than length for the rest.
+  claim if meaning.all_make_sense(script.lots.size, script.calls) {
+    if fails Mistake(mistake) { mistake.message == Refusal.too_long.message }
+  } else {
+    fails
+  }
+
   var sale = Sale { lots: script.lots }, auctioneer = Auctioneer {}, line = 1
   {
     sale.list_lots()
@@ -288,6 +297,7 @@ pub fn conduct(script: Script) -> Sale uses nothing {
       invariant acts_of(sale.cues) == meaning.acts_for(script.lots.size, script.calls[..done])
       invariant auctioneer.row == meaning.latest_row(script.calls[..done])
       invariant auctioneer.goings == meaning.goings_after(script.calls[..done])
+      invariant meaning.all_make_sense(script.lots.size, script.calls[..done])
       invariant every at in 0..done { meaning.speeds_up(script.calls[..at + 1]) }
 
       line = said.line
