@@ -46,7 +46,7 @@ fn first_share(lengths: [Int]) -> Size {
     if used >= share { return index + 1 }
   }
 
-  lengths.size
+  panic("a share is never more than the whole phrase")
 }
 
 // How many of these cues the next frame shows. A heading shares the frame of the notes after it.
