@@ -3,7 +3,10 @@
 ## Open questions about the spec
 - Which object does a bare "Sold" sell? Here it's the last lot of the latest row that's still in the room. A script can also name one.
 - Does "Going" keep getting faster after a sale? Here it does, and only a new row goes back to the opening tempo.
-- Is selling the house a sale for rule 6? Here it isn't: the room is empty already, so the echo stays at its fullest, and that gavel can fall more than once.
+- Is selling the house a sale for rule 6? Here it isn't: the room is empty already, so the echo stays at its fullest, and that gavel can fall more than once, even to different buyers. A second one could be refused instead.
+- Must the printed tempo be exact for rule 3? Here a beat is rounded down to whole samples, so what's heard can be faster, by at most a quarter of a percent. That first reaches half a beat a minute at the 53rd "Going". The score could print the tempo that's heard instead, which wouldn't rise in even steps.
+- Does a row go on after a title card or the key? Here it doesn't, so in `lamp "Oh." bed. Going` only the bed is repeated. The two halves could be one row instead.
+- Can a title card quote something? Here any double quote, straight or curly, ends it, so `“Mine says "bed".”` is two cards with a note between them. Matching the quotes in pairs would allow that, and refuse a card whose quotes are mixed.
 
 ## Rules that must always hold
 1. Once a lot is sold, its note is never heard again. Until then, it always is.
@@ -17,7 +20,7 @@
 ## Other rules
 - A script can have 52 lots, which is all that a piano has of the scale. Up to 14 start from the A below middle C, and longer lists start lower.
 - A row can be repeated 291 times running, when a beat is down to a hundredth of a second. A sale can last about 13.5 hours, which is all that a WAV holds. More is refused, even if only the score is wanted.
-- A beat is rounded down to whole samples, so what's heard can be faster than the printed tempo, by at most a quarter of a percent.
+- A line ends with LF or CR LF. A lone CR is only a space, and doesn't end a row or a comment.
 - The words of his patter (lots, going, once, twice, sold, gone, to, key) can't be lots. "A", "an", "the" and "and" are skipped in the list.
 - It's a mistake to sell a lot twice, to say "Going" before any row, or to say a bare "Sold" when the room has lots and the latest row has none of them.
 - A comma at the end of a row is a breath, even in "lamp bed, going". One that touches the stop or closing quote before it isn't, as in "Going..., going".
@@ -25,7 +28,9 @@
 - The echo is hushed for 0.3 seconds as he raises the gavel. Between gavels, the echo of unsold notes rings on through holes and breaths.
 - A held note has died away after six seconds, but keeps its whole length.
 - The music stops for a title card, for a second plus 40 ms a character. The seed doesn't choose his words.
+- A card breaks its lines only at spaces, so a long one with none, as in Japanese, is set very small.
 - He has eight suspicions at most, so with more lots than that, some sales pass without a card.
 - The key sounds only where the script says so. Every sale ends with 2.5 seconds for the echo, shown as "The End".
 - Nothing is saved if the script has a mistake. The WAV is saved first, and stays if the SVG then can't be.
 - The script, the sound and the score have to be three different files, however they're named, linked or redirected. Otherwise the run is refused, and no file that was there is changed. Two names for one new file are only noticed once the WAV is in it, and a script that comes through a pipe can't be traced to its file.
+- A run that's interrupted leaves the old file whole, and a hidden, part-written one beside it. A pipe that's closed early ends the run with 141.
