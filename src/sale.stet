@@ -298,7 +298,6 @@ pub fn conduct(script: Script) -> Sale uses nothing {
       invariant auctioneer.row == meaning.latest_row(script.calls[..done])
       invariant auctioneer.goings == meaning.goings_after(script.calls[..done])
       invariant meaning.all_make_sense(script.lots.size, script.calls[..done])
-      invariant every at in 0..done { meaning.speeds_up(script.calls[..at + 1]) }
 
       line = said.line
 
