@@ -50,6 +50,14 @@ test "he can't say what makes no sense" {
   expect refusal(each("Sold", "bed. Sold. Sold")) == (2, Refusal.nothing_offered.message)
 }
 
+test "the house is sold only once" {
+  emptied = "bed chair lamp. Sold! Sold! Sold!"
+  between = each("", "bed lamp - , going.", "Key.", "\"Now, where did I put it?\"")
+  again = each("Sold to Bob!", "Gone.")
+  expect refusal("{emptied}\nSold to Ann! {between}") is none
+  expect refusal("{emptied}\nSold to Ann! {between}\n{again}") == (4, "the house is sold already")
+}
+
 test "a beat can't shrink to a click, and a sale has to fit in a WAV" {
   expect heard("bed{" going".repeat(291)}").ends_with("bed:442 bed:441")
   expect refusal("bed{" going".repeat(292)}") == (2, Refusal.too_fast.message)
