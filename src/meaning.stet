@@ -74,6 +74,10 @@ pub spec fn is_gone(acts: [Act], lot: Lot) -> Bool {
   any act in acts { act is :gavel(some(sold), _) and sold == lot }
 }
 
+pub spec fn is_house_gone(acts: [Act]) -> Bool {
+  any act in acts { act is :gavel(none, _) }
+}
+
 pub spec fn count_gone(acts: [Act]) -> Int { acts.count(act => act is :gavel(some(_), _)) }
 
 // The last lot in the row that's still in the room.
@@ -97,12 +101,13 @@ pub spec fn effect(call: Call, row: [Step], goings: Int, acts: [Act]) -> [Act] {
 }
 
 // Whether he may say this, given the same facts. A bare "Sold" needs a lot on offer, or an empty
-// room.
+// room in a house that's still for sale.
 pub spec fn makes_sense(call: Call, row: [Step], goings: Int, acts: [Act], lots: Int) -> Bool {
   match call {
     :going => not row.is_empty() and goings < 291
     :sold(some(lot), _) => not is_gone(acts, lot)
-    :sold(none, _) => on_offer(row, acts) is not none or count_gone(acts) >= lots
+    :sold(none, _) =>
+      on_offer(row, acts) is not none or (count_gone(acts) >= lots and not is_house_gone(acts))
     :row(_) | :card(_) | :key => true
   }
 }

@@ -55,6 +55,11 @@ pub type Sale {
   claim every i in 0..@cues.size { may_follow(@cues[..i], @cues[i].event) }
   claim every lot: Lot { @sold.has(lot) == was_sold(@cues, lot) }
 
+  // Nothing is sold twice, whether it's a lot or the house.
+  claim every later in 0..@cues.size {
+    every earlier in 0..later { not sell_the_same(@cues[earlier].event, @cues[later].event) }
+  }
+
   // Each cue counts the lots that are gone by its end, and `sold` begins with just those.
   claim @sold.size == count_sold(@cues)
   claim every i in 0..@cues.size { @cues[i].sold == count_sold(@cues[..i + 1]) }
@@ -71,6 +76,10 @@ spec fn end_of(cues: [Cue]) -> Int {
 
 spec fn was_sold(cues: [Cue], lot: Lot) -> Bool {
   any cue in cues { cue.event is :gavel(some(sold), _) and sold == lot }
+}
+
+spec fn sell_the_same(one: Event, other: Event) -> Bool {
+  one is :gavel(this, _) and other is :gavel(that, _) and this == that
 }
 
 spec fn count_sold(cues: [Cue]) -> Int { cues.count(cue => cue.event is :gavel(some(_), _)) }
