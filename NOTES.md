@@ -3,7 +3,6 @@
 ## Open questions about the spec
 - Which object does a bare "Sold" sell? Here it's the last lot of the latest row that's still in the room. A script can also name one.
 - Does "Going" keep getting faster after a sale? Here it does, and only a new row goes back to the opening tempo.
-- Is selling the house a sale for rule 6? Here it isn't: the room is empty already, so the echo stays at its fullest, and that gavel can fall more than once, even to different buyers. A second one could be refused instead.
 - Must the printed tempo be exact for rule 3? Here a beat is rounded down to whole samples, so what's heard can be faster, by at most a quarter of a percent. That first reaches half a beat a minute at the 53rd "Going". The score could print the tempo that's heard instead, which wouldn't rise in even steps.
 - Does a row go on after a title card or the key? Here it doesn't, so in `lamp "Oh." bed. Going` only the bed is repeated. The two halves could be one row instead.
 - Can a title card quote something? Here any double quote, straight or curly, ends it, so `“Mine says "bed".”` is two cards with a note between them. Matching the quotes in pairs would allow that, and refuse a card whose quotes are mixed.
@@ -14,8 +13,9 @@
 3. Score and sound agree: they have the same notes and holes, in the same order, at the same times.
 4. The lots go from low to high, in the order that he lists them.
 5. "Going" plays the same row again, a little faster.
-6. The echo grows with every sale.
+6. The echo grows with every lot sold. Selling the house leaves it as it is.
 7. The same script and seed always make the same files.
+8. Nothing is sold twice, not even the house.
 
 ## Other rules
 - A script can have 52 lots, which is all that a piano has of the scale. Up to 14 start from the A below middle C, and longer lists start lower.
@@ -23,6 +23,7 @@
 - A line ends with LF or CR LF. A lone CR is only a space, and doesn't end a row or a comment.
 - The words of his patter (lots, going, once, twice, sold, gone, to, key) can't be lots. "A", "an", "the" and "and" are skipped in the list.
 - It's a mistake to sell a lot twice, to say "Going" before any row, or to say a bare "Sold" when the room has lots and the latest row has none of them.
+- Rows, "Going", cards and the key may follow the sale of the house.
 - A comma at the end of a row is a breath, even in "lamp bed, going". One that touches the stop or closing quote before it isn't, as in "Going..., going".
 - A sale has to end its sentence, and a buyer's name runs to that end. The stop in Mr., Mrs., Ms., Dr., Rev. or St. doesn't end it.
 - The echo is hushed for 0.3 seconds as he raises the gavel. Between gavels, the echo of unsold notes rings on through holes and breaths.

@@ -30,6 +30,19 @@ test "a mistake in the script names its line, and nothing is saved" with scenari
   })
 }
 
+test "a script that sells the house twice is refused, and nothing is saved" with scenarios {
+  emptied = "Lots: bed, lamp\nlamp bed. Sold! Sold! Gone.\nbed lamp - , going.\n"
+  with_tool(() => {
+    expect run_command("-", input: "Lots: bed\nbed. Sold!\nSold to Ann!\nSold to Bob!\n")
+      == failure(1, "line 4: the house is sold already")
+    expect run_command("-", input: "{emptied}Key.\nGone.\n")
+      == failure(1, "line 5: the house is sold already")
+    expect read_file_bytes("sale.wav") is none and read_file_bytes("sale.svg") is none
+    expect run_command("-", input: "{emptied}\"Now, where did I put it?\"\nKey.\n")
+      == CommandResult {}
+  })
+}
+
 test "files that can't be used" with scenarios {
   with_tool(() => {
     expect run_command("x --wav a.wav") == failure(2, "\"x\": no such file or folder")

@@ -29,7 +29,7 @@ pub type Event =
   | note(Note)
   | hole(Note)  // The rest that a sold note leaves.
   | breath
-  | gavel(lot: Lot?, buyer: Text)  // With no lot, it falls on the empty room.
+  | gavel(lot: Lot?, buyer: Text)  // With no lot, it sells the house.
   | card(Text)
   | key
   | end  // The last echo dies away.
@@ -78,6 +78,8 @@ spec fn was_sold(cues: [Cue], lot: Lot) -> Bool {
   any cue in cues { cue.event is :gavel(some(sold), _) and sold == lot }
 }
 
+fn was_house_sold(cues: [Cue]) -> Bool { cues.any(cue => cue.event is :gavel(none, _)) }
+
 spec fn sell_the_same(one: Event, other: Event) -> Bool {
   one is :gavel(this, _) and other is :gavel(that, _) and this == that
 }
@@ -89,6 +91,7 @@ spec fn may_follow(earlier: [Cue], event: Event) -> Bool {
     :note(note) => not was_sold(earlier, note.lot)
     :hole(note) => was_sold(earlier, note.lot)
     :gavel(some(lot), _) => not was_sold(earlier, lot)
+    :gavel(none, _) => not was_house_sold(earlier)
     else => true
   }
 }
@@ -96,6 +99,7 @@ spec fn may_follow(earlier: [Cue], event: Event) -> Bool {
 proof fn acts_show_sales(cues: [Cue]) {
   claim meaning.count_gone(acts_of(cues)) == count_sold(cues)
   claim every lot: Lot { meaning.is_gone(acts_of(cues), lot) == was_sold(cues, lot) }
+  claim meaning.is_house_gone(acts_of(cues)) == was_house_sold(cues)
 }
 
 // Whether a cue performs this step of a row. Its length is the same, sold or not.
@@ -112,6 +116,7 @@ table Refusal     | message: Str {
   no_row          | "there's no row yet for \"Going\" to repeat"
   too_fast        | "he can't go any faster, so write the row again to slow him down"
   already_sold    | "that lot is sold already"
+  house_sold      | "the house is sold already"
   nothing_offered | "say which lot is sold, since no unsold one is in the latest row"
   too_long        | "the sale is longer than a WAV can hold, which is about 13 hours"
 }
@@ -217,16 +222,17 @@ fn Sale.lot_on_offer(self, row: [Step]) -> Lot? {
 }
 
 fn Sale.sell(edit self, lot: Lot?, buyer: Str) {
-  claim if lot is some(named) and meaning.is_gone(acts_of(old @cues), named) {
-    fails
-  } else {
-    succeeds or fails Refusal.too_long
+  claim match lot {
+    some(named) if meaning.is_gone(acts_of(old @cues), named) => fails
+    none if meaning.is_house_gone(acts_of(old @cues)) => fails Refusal.house_sold
+    else => succeeds or fails Refusal.too_long
   }
 
   claim if succeeds { acts_of(@cues) == acts_of(old @cues) + [:gavel(lot, buyer)] }
 
   proof acts_show_sales(@cues)
   if lot is some(named) and @sold.has(named) { fail Refusal.already_sold }
+  if lot is none and was_house_sold(@cues) { fail Refusal.house_sold }
   @add(milliseconds(1500), :gavel(lot, buyer))
 }
 
