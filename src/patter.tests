@@ -44,6 +44,19 @@ test "words in quotes are a title card" {
     == [:row([play(1)]), :card("Lot #9. Sold?"), :card("Oh.")]
 }
 
+test "a card can quote, and ends at the quote that pairs with its first" {
+  expect calls("“Mine says \"bed\".”") == [:card("Mine says \"bed\".")]
+  expect calls("\"Mine says “home sweet home”.\"") == [:card("Mine says “home sweet home”.")]
+  expect calls("“Mine says “sold, the bed”.”, going, sold, the bed!")
+    == [:card("Mine says “sold, the bed”."), :going, :sold(1, "")]
+  expect calls("”Mine says “bed”.”") == [:card("Mine says “bed”.")]
+  expect complaint("Lots: bed\nbed.\n“Oh.\"\nGoing.") == "3: a title card has no closing quote"
+}
+
+test "straight quotes inside straight ones make two cards" {
+  expect calls("\"Mine says \"bed\".\"") == [:card("Mine says"), :row([play(1)]), :card(".")]
+}
+
 test "a mistake says where it is and what's wrong" {
   expect complaint(each("", "lamp bed")) == "1: {lots_come_first}"
   expect complaint("Lots:") == "1: there are no lots in the list"

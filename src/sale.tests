@@ -117,6 +117,12 @@ test "a card, a gavel, the key and the end each take their time" {
   expect lengths == [1500, 1200, 3200, 2500].map(ms => 441 * ms / 10)
 }
 
+test "a word that a card quotes isn't a row, and its quotes take time to read" {
+  card = "“Mine says \"bed\".”"
+  expect refusal("{card}\nGoing.") == (3, Refusal.no_row.message)
+  expect sale_of(card).cues[5].length == 441 * (1000 + 40 * 16) / 10
+}
+
 const sample: [u8] = embed "../samples/house-clearance.txt"
 
 test "the sample ends with only the gavel and his door key" {

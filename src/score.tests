@@ -83,6 +83,11 @@ test "a card's words can't become markup" {
   expect svg_of(sale_of("Lots: bed. \"<b> & co\"")).contains(">“&lt;b&gt; &amp; co”<")
 }
 
+test "the quotes inside a card are shown as they're written" {
+  svg = svg_of(sale_of("Lots: bed. “A “bed”.” “A \"bed\".”"))
+  expect svg.contains(">“A “bed”.”<") and svg.contains(">“A &quot;bed&quot;.”<")
+}
+
 test "the seed decides the scratches, and leaves the notes alone" (seed: u32) {
   sale = sale_of("Lots: bed, lamp. lamp bed. Sold. Going")
   (svg, other) = (svg_of(sale, seed), svg_of(sale, u64(seed) + 1))
