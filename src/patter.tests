@@ -93,11 +93,58 @@ test "any jumble of patter is read or refused" (picks: List<u8>, noise: Text) {
 type Holds = Int where 0 <= it <= 20
 type Sound = note(lot: u8, holds: Holds) | breath
 
+// Part of what's on a card: patter that would mean something outside it, or a quote.
+type Scrap = patter(u8) | straight | opening | closing
+type Opening = straight | curly | backward
+
+const scraps: List<Text> = ["crate0", "Going, crate0?", " Sold crate0! ", ", ", "-", "#", " Key."]
+
+// Returns the quote that opens a card, its words, and the quote that closes it. A straight card may
+// hold any curly quotes, and a curly one holds any straight quotes, and curly ones in pairs.
+fn card_of(opening: Opening, contents: [Scrap]) -> (Text, Text, Text) {
+  var words = "", open_quotes = 0
+  for scrap in contents {
+    match (opening, scrap) {
+      (_, :patter(pick)) => words += scraps[Int(pick) % scraps.size]
+      (:straight, :straight) => words += "'"
+      (_, :straight) => words += "\""
+      (:straight, :opening) => words += "“"
+      (:straight, :closing) => words += "”"
+      (_, :closing) if open_quotes > 0 => {
+        words += "”"
+        open_quotes -= 1
+      }
+      else => {
+        words += "“"
+        open_quotes += 1
+      }
+    }
+  }
+
+  if words.is_blank() { words = "Oh." }
+  words = "{words}{"”".repeat(open_quotes)}".words().list().join(" ")
+  match opening {
+    :straight => ("\"", words, "\"")
+    :curly => ("“", words, "”")
+    :backward => ("”", words, "”")
+  }
+}
+
+test "a card that lacks its own closing quote is refused, whatever else is on its line or the next" (
+  opening: Opening,
+  contents: List<Scrap>,
+) {
+  (first, words, last) = card_of(opening, contents)
+  wrong = each("", "“", if opening == :straight { "”" } else { "\"" })
+  expect complaint("Lots: crate0\n{first}{words}{wrong}\n{last}")
+    == "2: a title card has no closing quote"
+}
+
 type Sentence =
   | tune(first: Sound, rest: List<Sound>)
   | again
   | sale(lot: u8?, has_buyer: Bool)
-  | aside
+  | aside(Opening, List<Scrap>)
   | door
 
 // A sentence in his words, and the call that it should be read as.
@@ -127,7 +174,10 @@ fn written(sentence: Sentence, lots: Int) -> (Text, Call) {
         ("Sold{what}", :sold(lot, ""))
       }
     }
-    :aside => ("\"Going, crate0?\"", :card("Going, crate0?"))
+    :aside(opening, contents) => {
+      (first, words, last) = card_of(opening, contents)
+      ("{first}{words}{last}", :card(words))
+    }
     :door => ("Key", :key)
   }
 }
