@@ -5,7 +5,6 @@
 - Does "Going" keep getting faster after a sale? Here it does, and only a new row goes back to the opening tempo.
 - Must the printed tempo be exact for rule 3? Here a beat is rounded down to whole samples, so what's heard can be faster, by at most a quarter of a percent. That first reaches half a beat a minute at the 53rd "Going". The score could print the tempo that's heard instead, which wouldn't rise in even steps.
 - Does a row go on after a title card or the key? Here it doesn't, so in `lamp "Oh." bed. Going` only the bed is repeated. The two halves could be one row instead.
-- Can a title card quote something? Here any double quote, straight or curly, ends it, so `“Mine says "bed".”` is two cards with a note between them. Matching the quotes in pairs would allow that, and refuse a card whose quotes are mixed.
 
 ## Rules that must always hold
 1. Once a lot is sold, its note is never heard again. Until then, it always is.
@@ -16,6 +15,7 @@
 6. The echo grows with every lot sold. Selling the house leaves it as it is.
 7. The same script and seed always make the same files.
 8. Nothing is sold twice, not even the house.
+9. Nothing inside a title card is ever played, sold or repeated.
 
 ## Other rules
 - A script can have 52 lots, which is all that a piano has of the scale. Up to 14 start from the A below middle C, and longer lists start lower.
@@ -28,7 +28,8 @@
 - A sale has to end its sentence, and a buyer's name runs to that end. The stop in Mr., Mrs., Ms., Dr., Rev. or St. doesn't end it.
 - The echo is hushed for 0.3 seconds as he raises the gavel. Between gavels, the echo of unsold notes rings on through holes and breaths.
 - A held note has died away after six seconds, but keeps its whole length.
-- The music stops for a title card, for a second plus 40 ms a character. The seed doesn't choose his words.
+- A card that opens with ” ends as if it had opened with “. One that isn't closed on its line by its own kind of quote, such as `“Oh."`, is a mistake.
+- The music stops for a title card, for a second plus 40 ms a character, inner quotes included. The seed doesn't choose his words.
 - A card breaks its lines only at spaces, so a long one with none, as in Japanese, is set very small.
 - He has eight suspicions at most, so with more lots than that, some sales pass without a card.
 - The key sounds only where the script says so. Every sale ends with 2.5 seconds for the echo, shown as "The End".

@@ -203,9 +203,22 @@ fn Line.read_buyer(edit self) -> Text {
   unicode.words(@scanner.text_since(start)).join(" ").trim_chars(around_a_name)
 }
 
+// Moves up to the ” that pairs with a quote that's already open, or else to the line's end.
+fn Line.skip_to_paired_quote(edit self) {
+  var inner_quotes = 0
+  while @scanner.peek() is some(next) and (next != '”' or inner_quotes > 0) {
+    if next == '“' { inner_quotes += 1 }
+    if next == '”' { inner_quotes -= 1 }
+    _ = @scanner.next()
+  }
+}
+
+// Only the kind of quote that opens a card can close it. The other kind is part of its words.
 fn Line.read_card(edit self) -> Call {
-  _ = @scanner.next()
-  words = unicode.words(@scanner.eat_chars_while(c => not is_quote(c)))
+  is_straight = @scanner.next() == '"'
+  start = @scanner.offset()
+  if is_straight { _ = @scanner.eat_until('"') } else { @skip_to_paired_quote() }
+  words = unicode.words(@scanner.text_since(start))
   if @scanner.is_at_end() { fail @mistake("a title card has no closing quote") }
   if words.is_empty() { fail @mistake("a title card has no words") }
   @close_sentence()
