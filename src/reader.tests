@@ -7,8 +7,8 @@ pub data Mark { name: Text, is_pale: Bool = false, start: Int, beats: Int = 1, l
 // A silhouette, with its feet at (x, y).
 pub data Piece { shape: Text, is_pale: Bool, x: Int, y: Int }
 
-// Where a line of the script's own words starts and ends, across the frame.
-pub data Span { left: F64, right: F64 }
+// A line of the script's own words, and the room that it takes up in the frame.
+pub data Span { words: Text, size: F64, left: F64, right: F64, top: F64, bottom: F64 }
 
 pub data Picture {
   place: (Int, Int),       // The frame's top and left, on the page.
@@ -100,7 +100,14 @@ fn Reader.look(edit self, tag: Str, edit picture: Picture) {
     expect 0.0 < x < 400.0 and 0.0 < y < 300.0
     if attribute(tag, "font-size").to_float() is some(size) {
       half = size * F64(words.char_list().sum(letter_width)) / 2000.0
-      picture.spans.push(Span { left: x - half, right: x + half })
+      picture.spans.push(Span {
+        words,
+        size,
+        left: x - half,
+        right: x + half,
+        top: y - 0.9 * size,
+        bottom: y + 0.22 * size,
+      })
     }
   }
 

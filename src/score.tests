@@ -241,6 +241,15 @@ test "words of any letter and length keep to their own place" {
   check_lettering("Lots: {name}. {rows}. \"{name}\" \"{shouted}\" Sold to {shouted}")
 }
 
+test "a name of two words is large enough to read in a full frame, sold or not" {
+  (name, least) = each(("grandfather_clock", 8.0), ("writing_desk", 11.0))
+  row = "{name} ".repeat(8)
+  pictures = reader.read(svg_of(sale_of("Lots: {name}. {row}. Sold. Going")))
+  full = pictures.filter(picture => picture.marks.size == 8)
+  expect full.map(picture => picture.marks[0].is_pale) == [false, true]
+  expect full.flat_map(picture => picture.spans).filter(span => span.size < least) == []
+}
+
 // The pictures that interrupt the tune.
 fn scenes_in(text: Str) -> List<Picture> {
   reader.read(svg_of(sale_of(text))).filter(picture => picture.scene != "")
