@@ -1,7 +1,7 @@
 // Reads a score as a person would, from what's printed in its frames. The time comes from counting
 // dashes and commas at the printed tempo, and never from the samples that a note is marked with.
 
-// Something in a tune. A breath is named ",".
+// Something in a tune. A breath is named ",", and a lot as it is in the script.
 pub data Mark { name: Text, is_pale: Bool = false, start: Int, beats: Int = 1, length: Int }
 
 // A silhouette, with its feet at (x, y).
@@ -22,6 +22,7 @@ pub data Picture {
   rails: List<Int> = [],  // Their heights.
   rings: Int = 0,
   spans: List<Span> = [],
+  names: List<List<Span>> = [],  // The lines under each piece of a tune.
 }
 
 pub fn between(text: Str, before: Str, after: Str) -> Text {
@@ -91,6 +92,19 @@ fn Reader.count(edit self, edit picture: Picture, name: Str, is_pale: Bool, x: I
   @clock += beats * @beat
 }
 
+// Takes in the latest line as the name of this piece, or else as more of its name.
+fn Reader.read_name(edit self, edit picture: Picture, piece: Piece) {
+  line = picture.spans.last() else panic("the name has no size")
+  name = line.words.replace(" ", "_")
+  if picture.names.size < picture.pieces.size {
+    picture.names.push([line])
+    @count(edit picture, name, piece.is_pale, piece.x)
+  } else {
+    picture.names[picture.names.size - 1].push(line)
+    picture.marks[picture.marks.size - 1].name += "_{name}"
+  }
+}
+
 // Takes in one tag of a frame, with the words that follow it.
 fn Reader.look(edit self, tag: Str, edit picture: Picture) {
   words = tag.cut('>').1 else ""
@@ -124,7 +138,7 @@ fn Reader.look(edit self, tag: Str, edit picture: Picture) {
   } else if class == "spoken" or class == "struck" {
     piece = picture.pieces.last() else panic("the word is under nothing")
     expect piece.is_pale == (class == "struck")
-    @count(edit picture, words, piece.is_pale, piece.x)
+    @read_name(edit picture, piece)
   } else if class == "comma" {
     @count(edit picture, words, false, integer(attribute(tag, "x")))
   } else if class == "tempo" {

@@ -1,5 +1,6 @@
+import ./lettering
 import ./patter
-import ./reader { Mark, Picture, between }
+import ./reader { Mark, Picture, Span, between }
 import ./scale { LotCount }
 
 fn sale_of(text: Str) -> Sale { sale.conduct(patter.parse(text)) }
@@ -213,13 +214,22 @@ test "a reader can follow the fastest row, a very long rest and a sale of over a
   )
 }
 
-// Checks that no name under a tune runs into the next, and that no words leave their frame.
+// Whether these lines are each below the one before, and all between two heights.
+fn is_stacked(lines: [Span], top: F64, bottom: F64) -> Bool {
+  is_rising([top] + lines.flat_map(line => [line.top, line.bottom].list()) + [bottom])
+}
+
+fn sides(lines: [Span]) -> List<F64?> {
+  [lines.map(line => line.left).min(), lines.map(line => line.right).max()]
+}
+
+// Checks that the names under a tune are on the floor and don't run into each other, and that no
+// words leave their frame.
 fn check_lettering(text: Str) {
   for picture in reader.read(svg_of(sale_of(text))) {
     expect picture.spans.all(span => 0.0 < span.left and span.right < 400.0)
-    if picture.scene == "" {
-      expect picture.spans.flat_map(span => [span.left, span.right].list()).is_sorted()
-    }
+    expect picture.names.flat_map(sides).filter_map(side => side).is_sorted()
+    expect picture.names.all(lines => is_stacked(lines, 258.0, 300.0))
   }
 }
 
@@ -248,6 +258,43 @@ test "a name of two words is large enough to read in a full frame, sold or not" 
   full = pictures.filter(picture => picture.marks.size == 8)
   expect full.map(picture => picture.marks[0].is_pale) == [false, true]
   expect full.flat_map(picture => picture.spans).filter(span => span.size < least) == []
+}
+
+type Letters = Int where 1 <= it <= 14
+type Name = List<(u8, Letters)> where 1 <= it.size <= 5
+type RowBeats = Int where 1 <= it <= 8
+
+// The largest size, in hundredths, at which these lines fit across this much of the floor.
+fn hundredths_for(lines: [Text], room: Int) -> F64 {
+  widest = lines.map(lettering.width).max() else panic("there are no lines")
+  min(1500.0, (100.0 * F64(room) / widest).floor())
+}
+
+test "any name is as large as one or two lines allow, and takes two only to be larger" (
+  parts: Name,
+  beats: RowBeats,
+) {
+  spoken = parts.map(((pick, count)) => ["a", "i", "m", "é", "箪"][Int(pick) % 5].repeat(count))
+  name = spoken.join("_")
+  text = "Lots: {name}. {"{name} ".repeat(8)}. Sold. Going. {name}{"-".repeat(beats - 1)} {name}"
+  check_reading(text)
+  check_lettering(text)
+
+  // A frame of eight beats has 46 for each.
+  on_one_line = hundredths_for([spoken.join(" ")], 46)
+  at_best = List
+      .filled_by(
+        spoken.size,
+        at => hundredths_for([spoken[..at].join(" "), spoken[at..].join(" ")], 46),
+      )
+      .max()
+    else panic("the name has no words")
+  full = reader.read(svg_of(sale_of(text))).filter(picture => picture.names.size == 8)
+  expect full.size == 2
+  for lines in full.flat_map(picture => picture.names) {
+    expect lines.all(line => (100.0 * line.size).round() == at_best)
+    expect lines.size == if at_best > on_one_line { 2 } else { 1 }
+  }
 }
 
 // The pictures that interrupt the tune.
