@@ -16,6 +16,7 @@
 7. The same script and seed always make the same files.
 8. Nothing is sold twice, not even the house.
 9. Nothing inside a title card is ever played, sold or repeated.
+10. However words are broken into lines, none is lost, and none runs into another or out of its frame.
 
 ## Other rules
 - A script can have 52 lots, which is all that a piano has of the scale. Up to 14 start from the A below middle C, and longer lists start lower.

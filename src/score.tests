@@ -52,7 +52,7 @@ test "the score has every note and hole, in order and at its height" (
 test "strange furniture is under a dust sheet, with its name below" {
   svg = svg_of(sale_of("Lots: stuffed_pike"))
   expect drawn_notes(svg).map(drawn => drawn.shape) == ["under_a_sheet-ink"]
-  expect svg.contains(">stuffed pike</text>")
+  expect reader.read(svg)[0].names[0].map(line => line.words) == ["stuffed", "pike"]
 }
 
 expect timecode(0) == "0:00.0"

@@ -72,14 +72,35 @@ fn draw_note(note: Note, is_sold: Bool, lots: Lots, slot: Slot) -> Html {
   "{piece}{dashes}{draw_name(lots[note.lot], is_sold, x, slot)}"
 }
 
+fn widest(lines: [Text]) -> F64 {
+  lines.map(lettering.width).max() else panic("there are no lines")
+}
+
+fn name_size(lines: [Text], slot: Slot) -> F64 {
+  min(15.0, (100.0 * F64(slot.width) / widest(lines)).floor() / 100.0)
+}
+
+// A name takes two lines only if that lets it be larger.
+fn name_lines(name: Str, slot: Slot) -> List<Text> {
+  whole: List<Text> = [furniture.spoken(name)]
+  halves = lettering.halves(whole[0]) else return whole
+  if name_size(halves, slot) > name_size(whole, slot) { halves } else { whole }
+}
+
 // A name is centered on `x`, under its piece, unless it would then reach out of its slot.
-fn draw_name(name: Str, is_sold: Bool, x: Int, slot: Slot) -> Html {
-  word = furniture.spoken(name)
-  width = lettering.width(word)
-  size = min(15.0, (100.0 * F64(slot.width) / width).floor() / 100.0)
-  middle = max(F64(x), F64(slot.left) + size * width / 2.0)
+fn draw_name(name: Str, is_sold: Bool, x: Int, slot: Slot) -> List<Html> {
+  lines = name_lines(name, slot)
+  size = name_size(lines, slot)
+  middle = max(F64(x), F64(slot.left) + size * widest(lines) / 2.0)
   style = if is_sold { "struck" } else { "spoken" }
-  "<text class=\"{style}\" x=\"{middle.to_fixed(1)}\" y=\"283\" font-size=\"{size}\">{word}</text>"
+
+  // The floor runs from 258 to 300, which is room for two lines of the largest size.
+  pitch = (1.2 * size).ceil()
+  top = 283.0 - pitch * F64(lines.size - 1) / 2.0
+  List.filled_by(lines.size, index => {
+    y = top + pitch * F64(index)
+    "<text class=\"{style}\" x=\"{middle.to_fixed(1)}\" y=\"{y}\" font-size=\"{size}\">{lines[index]}</text>"
+  })
 }
 
 fn draw_cue(cue: Cue, lots: Lots, slot: Slot) -> Html {
