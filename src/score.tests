@@ -302,6 +302,18 @@ fn scenes_in(text: Str) -> List<Picture> {
   reader.read(svg_of(sale_of(text))).filter(picture => picture.scene != "")
 }
 
+const japanese =
+  "おかしいな。私もこれとそっくり同じものを持っている。今朝まで寝室にあったはずなのだが。"
+
+test "a card or a caption with no spaces is large enough to read" {
+  (said, shown) =
+    each(("\"{japanese}\"", "“{japanese}”"), ("Sold bed to {japanese}", "The bed, to {japanese}."))
+  lines = scenes_in("Lots: bed. {said}")[0].spans
+  expect lines.map(line => line.words).join("") == shown
+  expect lines.filter(line => line.size < 14.0) == []
+  check_lettering("Lots: bed. {said}")
+}
+
 test "every gavel shows just the lots that are gone, in a room that rings further" {
   names = crates(each(1, 7, 12, 52))
 
