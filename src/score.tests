@@ -1,3 +1,4 @@
+import unicode/wrapping
 import ./lettering
 import ./patter
 import ./reader { Mark, Picture, Span, between }
@@ -223,13 +224,17 @@ fn sides(lines: [Span]) -> List<F64?> {
   [lines.map(line => line.left).min(), lines.map(line => line.right).max()]
 }
 
-// Checks that the names under a tune are on the floor and don't run into each other, and that no
-// words leave their frame.
+// Checks that no words run into each other or leave their frame. They have to be inside a card's
+// ornaments, or else on the floor.
 fn check_lettering(text: Str) {
   for picture in reader.read(svg_of(sale_of(text))) {
     expect picture.spans.all(span => 0.0 < span.left and span.right < 400.0)
     expect picture.names.flat_map(sides).filter_map(side => side).is_sorted()
-    expect picture.names.all(lines => is_stacked(lines, 258.0, 300.0))
+    match picture.scene {
+      "" => expect picture.names.all(lines => is_stacked(lines, 258.0, 300.0))
+      "card" | "end" => expect is_stacked(picture.spans, 51.0, 249.0)
+      else => expect is_stacked(picture.spans, 258.0, 300.0)
+    }
   }
 }
 
@@ -312,6 +317,86 @@ test "a card or a caption with no spaces is large enough to read" {
   expect lines.map(line => line.words).join("") == shown
   expect lines.filter(line => line.size < 14.0) == []
   check_lettering("Lots: bed. {said}")
+}
+
+table Place | width: F64 | height: F64 | largest_size: F64 {
+  card      | 310.0      | 170.0       | 27.0
+  caption   | 370.0      | 38.0        | 16.0
+}
+
+// The lines and the size that words have if they're only ever broken at spaces.
+fn set_at_spaces(shown: Str, place: Place) -> (List<Text>, F64) {
+  var size = place.largest_size
+  loop {
+    lines = wrapping.at_spaces(shown, place.width / size, lettering.width)
+    is_narrow = lines.all(line => size * lettering.width(line) <= place.width)
+    if is_narrow and F64(lines.size) * 1.3 * size <= place.height { return (lines, size) }
+    size *= 0.92
+  }
+}
+
+fn check_breaking(said: Str, place: Place) {
+  (text, shown): (Text, Text) = match place {
+    :card => ("Lots: bed. “{said}”", "“{said}”")
+    :caption => ("Lots: bed. Sold bed to {said}\n“Oh.”", "The bed, to {said}.")
+  }
+
+  check_lettering(text)
+  spans = scenes_in(text)[0].spans
+  (lines, size) = (spans.map(span => span.words), spans[0].size)
+
+  // The lines are the words in order, less a space at a break, and no accent has lost its letter.
+  var rest = shown[..]
+  for line in lines {
+    expect rest.starts_with(line) and not line.is_empty() and line == line.trim()
+    expect line.char_list()[0] is not '\u{301}' | '\u{3099}'
+    rest = rest[line.size..].trim_prefix(" ")
+  }
+
+  expect rest == ""
+
+  // Words that break well at spaces are broken only there, and nothing is made smaller.
+  widths = shown.words().map(lettering.width)
+  (whole_lines, whole_size) = set_at_spaces(shown, place)
+  expect size > whole_size - 0.01
+  if whole_size >= 14.0 or widths.all(width => 14.0 * width <= place.width / 2.0) {
+    expect (lines, size.to_fixed(2)) == (whole_lines, whole_size.to_fixed(2))
+  }
+
+  // If there's room at size 14 for every word to stay whole, they all do.
+  room = place.width / 14.0
+  rows = (place.height / (1.3 * 14.0)).floor()
+  at_14 = wrapping.at_spaces(shown, room, lettering.width)
+  if F64(at_14.size) <= rows and widths.all(width => width <= room) {
+    expect lines.join(" ") == shown
+  }
+
+  // Long words are at least size 14 if there's room, allowing for a gap at the end of each line.
+  are_long = said.words().all(word => lettering.width(word) > room / 2.0)
+  if are_long and lettering.width(shown) <= rows * (room - 1.9) { expect size >= 14.0 }
+}
+
+const characters: List<Text> = ["a", "W", "箪", "e\u{301}", "か\u{3099}"]
+
+type WordLength = Int where 1 <= it <= 60
+type Wording = List<(u8, WordLength)> where 1 <= it.size <= 16
+
+test "any words are broken only to be readable, and none is lost or out of place" (
+  wording: Wording,
+  place: Place,
+) {
+  said = wording.map(((pick, length)) => characters[Int(pick) % characters.size].repeat(length))
+  check_breaking(said.join(" "), place)
+}
+
+test "one word of any length is readable while there's room for it" {
+  length = each(List.filled_by(50, i => i + 1) + [100, 180, 500])
+  check_breaking(each(characters).repeat(length), each(Place.all))
+}
+
+test "words that are too long to share a line are broken, and ordinary ones never are" {
+  word = each("箪".repeat(13), "Any advance")
+  check_breaking("{word} ".repeat(each(1..40)).trim(), each(Place.all))
 }
 
 test "every gavel shows just the lots that are gone, in a room that rings further" {
