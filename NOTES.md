@@ -31,7 +31,7 @@
 - A held note has died away after six seconds, but keeps its whole length.
 - A card that opens with ” ends as if it had opened with “. One that isn't closed on its line by its own kind of quote, such as `“Oh."`, is a mistake.
 - The music stops for a title card, for a second plus 40 ms a character, inner quotes included. The seed doesn't choose his words.
-- A card breaks its lines only at spaces, so a long one with none, as in Japanese, is set very small.
+- A card or a gavel's caption breaks at spaces. Where a long word would then take it below size 14, the word is broken between characters, with no hyphen, and never between a letter and its accent. Words that are too many to fit at 14 are still set smaller. A lot's name under a tune is broken only between its words.
 - He has eight suspicions at most, so with more lots than that, some sales pass without a card.
 - The key sounds only where the script says so. Every sale ends with 2.5 seconds for the echo, shown as "The End".
 - Nothing is saved if the script has a mistake. The WAV is saved first, and stays if the SVG then can't be.

@@ -1,4 +1,5 @@
-// Guesses how much room words need. The guess is generous, since the viewer picks the font.
+// Guesses how much room words need, and breaks them into lines. The guess is generous, since the
+// viewer picks the font.
 import unicode
 
 fn is_broad(c: Char) -> Bool { c.lower_ascii() is 'm' | 'w' | '@' | '%' | '&' | '—' | '…' }
@@ -31,3 +32,38 @@ pub fn halves(text: Str) -> List<Text>? {
 expect halves("old oak writing desk") == ["old oak", "writing desk"]
 expect halves(" a  b ") == ["a", "b"]
 expect halves(each("", " ", "bed", " bed")) is none
+
+// Lines as they're being filled. Each is `room` wide, and the last has `used` of that taken.
+type Filler { room: F64, lines: List<Text> = [], used: F64 = 0.0 }
+
+// Adds a piece after a gap on the last line, or else with no gap on a new one.
+fn Filler.add(edit self, gap: Str, piece: Str) {
+  @used += width(gap) + width(piece)
+  if @used <= @room and edit @lines.last() is some(line) {
+    line.add("{gap}{piece}")
+  } else {
+    @lines.push(piece)
+    @used = width(piece)
+  }
+}
+
+// Fills lines that are `room` wide, and returns none if that takes more than `max_lines`. A word
+// that's wider than `widest_whole` may be broken between the characters that a person sees. What's
+// too wide for a line and can't be broken has one to itself.
+pub fn wrap(text: Str, room: F64, max_lines: F64, widest_whole: F64) -> List<Text>? {
+  var filler = Filler { room }
+  for word in text.words() {
+    pieces: List<Str> = if width(word) > widest_whole {
+      unicode.graphemes(word).list()
+    } else {
+      [word]
+    }
+
+    for at, piece in pieces {
+      filler.add(if at == 0 { " " } else { "" }, piece)
+      if F64(filler.lines.size) > max_lines { return none }
+    }
+  }
+
+  filler.lines
+}

@@ -64,7 +64,7 @@ fn letter_width(c: Char) -> Int {
     'a'..='z' => small_widths[Int(c) - 97]
     'A'..='Z' => capital_widths[Int(c) - 65]
     ' ' | '.' | ',' => 250
-    '\u{301}' | '\u{3099}' => 0  // These are accents.
+    '\u{301}' | '\u{3099}' => 0      // These are accents.
     '\u{3000}'..='\u{9fff}' => 1000  // Japanese is set in squares.
     else => 500                      // That's a digit's width, and a fair guess for the rest.
   }

@@ -1,6 +1,5 @@
 // Draws the frames that interrupt the tune: the gavel, title cards, his door and the end.
 import markup
-import unicode/wrapping
 import ./furniture
 import ./lettering
 import ./sale { Cue, Sale }
@@ -13,18 +12,42 @@ pub const definitions: Html = embed "scenes.svg"
 data TextBox { middle: F64, width: F64, height: F64, largest_size: F64 }
 
 const line_spacing = 1.3
+const shrinkage = 0.92  // Each size that's tried is this much of the one before.
+const readable_size = 14.0
 
-// Returns the words in lines, and the largest font size at which those fit in the box.
+// Returns the words in lines, if they fit in the box at this size.
+fn lines_at(words: Str, box: TextBox, size: F64, widest_whole: F64) -> List<Text>? {
+  max_lines = box.height / (line_spacing * size)
+  lines = try lettering.wrap(words, box.width / size, max_lines, widest_whole)
+  if lines.all(line => size * lettering.width(line) <= box.width) { lines } else { none }
+}
+
+// Returns the words in lines that fit in the box, and their font size.
 fn fit(words: Str, box: TextBox) -> (List<Text>, F64) {
-  var size = box.largest_size
-  loop {
-    lines = wrapping.at_spaces(words, box.width / size, lettering.width)
-    is_short = F64(lines.size) * line_spacing * size <= box.height
-    if is_short and lines.all(line => size * lettering.width(line) <= box.width) {
-      return (lines, size)
-    }
+  var size = box.largest_size, readable_sizes = List<F64>()
+  while size > readable_size {
+    readable_sizes.push(size)
+    size *= shrinkage
+  }
 
-    size *= 0.92
+  // A word is long if two of it couldn't share a line at the readable size. Text with no long word
+  // breaks well at spaces, so it keeps to the usual sizes and is never broken anywhere else.
+  room = box.width / readable_size
+  long = room / 2.0
+  if words.words().any(word => lettering.width(word) > long) { readable_sizes.push(readable_size) }
+
+  // To be readable, it breaks no word, or else those that are wider than a line, or else all the
+  // long ones.
+  for widest_whole in [F64.infinity(), room, long] {
+    for readable in readable_sizes {
+      if lines_at(words, box, readable, widest_whole) is some(lines) { return (lines, readable) }
+    }
+  }
+
+  // There's too much to be readable, so it only breaks a word that's wider than a line.
+  loop {
+    if lines_at(words, box, size, box.width / size) is some(lines) { return (lines, size) }
+    size *= shrinkage
   }
 }
 
@@ -95,8 +118,9 @@ pub fn gavel(sale: Sale, cue: Cue, lot: Lot?, buyer: Str) -> Html {
 }
 
 test "a long card is set smaller, and loses no words" {
-  words = each("Oh.", "Any advance? ".repeat(200).trim(), "W".repeat(500))
+  (words, gap) =
+    each(("Oh.", " "), ("Any advance? ".repeat(200).trim(), " "), ("W".repeat(500), ""))
   (lines, size) = fit(words, card_box)
   expect (size == 27.0) == (words == "Oh.")
-  expect lines.join(" ") == words
+  expect lines.join(gap) == words
 }
