@@ -59,10 +59,18 @@ const capital_widths = [
   611, 722, 722, 944, 722, 722, 611,
 ]
 
+const cyrillic_widths = [
+  500, 509, 472, 410, 509, 444, 930, 395, 535, 535, 486, 499, 638, 535, 500, 535, 500, 444, 722,
+  500, 710, 500, 535, 503, 770, 770, 519, 677, 456, 441, 747, 465,
+]
+
 fn letter_width(c: Char) -> Int {
   match c {
     'a'..='z' => small_widths[Int(c) - 97]
     'A'..='Z' => capital_widths[Int(c) - 65]
+    'а'..='я' => cyrillic_widths[Int(c) - 0x430]
+    'æ' | 'œ' | 'ω' => 722
+    '😀' => 1248
     ' ' | '.' | ',' => 250
     '\u{301}' | '\u{3099}' => 0      // These are accents.
     '\u{3000}'..='\u{9fff}' => 1000  // Japanese is set in squares.

@@ -244,6 +244,9 @@ test "words don't run into each other, or off a card" {
       "Lots: wardrobe, bed. bed bed bed bed bed wardrobe wardrobe -",
       "Lots: hammock. {"hammock ".repeat(8)}",
       "Lots: bed. \"H{"m".repeat(20)}.\"",
+      "Lots: шифоньер. {"шифоньер ".repeat(8)}",
+      "Lots: bed. \"{"ш".repeat(33)}\"",
+      "Lots: bed. Sold bed to {"😀".repeat(40)}",
     )
   )
 }
