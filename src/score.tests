@@ -252,11 +252,16 @@ test "words don't run into each other, or off a card" {
 }
 
 test "words of any letter and length keep to their own place" {
-  letter = each("abcdefghijklmnopqrstuvwxyz0箪".char_list())
+  letter = each("abcdefghijklmnopqrstuvwxyz0箪æœωабвгдежзийклмнопрстуфхцчшщъыьэюя".char_list())
   name = "{letter}".repeat(each(2, 5, 8, 9, 30, 200))
   rows = "{"{name} ".repeat(8)}. {name} {name}- {name}-- {name}-. {name} {name}-. {name}--------"
   shouted = name.upper_ascii()
   check_lettering("Lots: {name}. {rows}. \"{name}\" \"{shouted}\" Sold to {shouted}")
+}
+
+test "broad letters and emoji stay in the frame, however many there are" {
+  said = each("ж", "щ", "œ", "😀", "жжж ", "😀😀😀😀😀😀😀😀 ").repeat(each(1..70))
+  check_lettering("Lots: bed. Sold bed to {said}\n“{said}”")
 }
 
 test "a name of two words is large enough to read in a full frame, sold or not" {
