@@ -11,6 +11,22 @@ pub fn width(text: Str) -> F64 {
     + 0.3 * F64(letters.count(unicode.is_upper) + letters.count(is_broad))
 }
 
+const broad_letters: List<Char> = "æœωжмтфшщыюљњ".char_list()
+
+// How much wider than `width` says a character may be, as measured in Chromium.
+fn allowance(character: Str) -> F64 {
+  first = unicode.lower_char(character.char_list()[0])
+  if unicode.category(first) is :other_symbol { return max(0.0, 1.25 - width(character)) }
+  if broad_letters.has(first) { return 0.42 }
+  if unicode.script(first) is :cyrillic { 0.03 } else { 0.0 }
+}
+
+// A wider guess, which also allows for emoji and the broad letters of other languages.
+pub fn safe_width(text: Str) -> F64 {
+  if text.is_ascii() { return width(text) }
+  width(text) + unicode.graphemes(text).map(allowance).sum()
+}
+
 // Breaks the text between two words, where that leaves its wider line narrowest. Returns none if it
 // doesn't have two words.
 pub fn halves(text: Str) -> List<Text>? {
@@ -18,7 +34,7 @@ pub fn halves(text: Str) -> List<Text>? {
   if words.size < 2 { return none }
 
   // Both lines are measured with one space too many, which doesn't change the best place.
-  widths = words.map(word => width("{word} "))
+  widths = words.map(word => safe_width("{word} "))
   var best = 1, above = 0.0, below = widths.sum(), narrowest = F64.infinity()
   for at in 1..words.size {
     above += widths[at - 1]
@@ -34,26 +50,32 @@ expect halves(" a  b ") == ["a", "b"]
 expect halves(each("", " ", "bed", " bed")) is none
 
 // Lines as they're being filled. Each is `room` wide, and the last has `used` of that taken.
-type Filler { room: F64, lines: List<Text> = [], used: F64 = 0.0 }
+type Filler { room: F64, measure: fn(Str) -> F64, lines: List<Text> = [], used: F64 = 0.0 }
 
 // Adds a piece after a gap on the last line, or else with no gap on a new one.
 fn Filler.add(edit self, gap: Str, piece: Str) {
-  @used += width(gap) + width(piece)
+  @used += @measure(gap) + @measure(piece)
   if @used <= @room and edit @lines.last() is some(line) {
     line.add("{gap}{piece}")
   } else {
     @lines.push(piece)
-    @used = width(piece)
+    @used = @measure(piece)
   }
 }
 
 // Fills lines that are `room` wide, and returns none if that takes more than `max_lines`. A word
 // that's wider than `widest_whole` may be broken between the characters that a person sees. What's
 // too wide for a line and can't be broken has one to itself.
-pub fn wrap(text: Str, room: F64, max_lines: F64, widest_whole: F64) -> List<Text>? {
-  var filler = Filler { room }
+pub fn wrap(
+  text: Str,
+  room: F64,
+  max_lines: F64,
+  widest_whole: F64,
+  take measure: fn(Str) -> F64,
+) -> List<Text>? {
+  var filler = Filler { room, measure }
   for word in text.words() {
-    pieces: List<Str> = if width(word) > widest_whole {
+    pieces: List<Str> = if measure(word) > widest_whole {
       unicode.graphemes(word).list()
     } else {
       [word]

@@ -9,7 +9,13 @@ import ./silhouettes
 pub const definitions: Html = embed "scenes.svg"
 
 // Where words go: the box is centered across the frame, and at the height `middle`.
-data TextBox { middle: F64, width: F64, height: F64, largest_size: F64 }
+data TextBox {
+  middle: F64,
+  width: F64,
+  height: F64,
+  largest_size: F64,
+  measure: fn(Str) -> F64 = lettering.width,
+}
 
 const line_spacing = 1.3
 const shrinkage = 0.92  // Each size that's tried is this much of the one before.
@@ -18,8 +24,8 @@ const readable_size = 14.0
 // Returns the words in lines, if they fit in the box at this size.
 fn lines_at(words: Str, box: TextBox, size: F64, widest_whole: F64) -> List<Text>? {
   max_lines = box.height / (line_spacing * size)
-  lines = try lettering.wrap(words, box.width / size, max_lines, widest_whole)
-  if lines.all(line => size * lettering.width(line) <= box.width) { lines } else { none }
+  lines = try lettering.wrap(words, box.width / size, max_lines, widest_whole, box.measure)
+  if lines.all(line => size * box.measure(line) <= box.width) { lines } else { none }
 }
 
 // Returns the words in lines that fit in the box, and their font size.
@@ -34,7 +40,7 @@ fn fit(words: Str, box: TextBox) -> (List<Text>, F64) {
   // breaks well at spaces, so it keeps to the usual sizes and is never broken anywhere else.
   room = box.width / readable_size
   long = room / 2.0
-  if words.words().any(word => lettering.width(word) > long) { readable_sizes.push(readable_size) }
+  if words.words().any(word => box.measure(word) > long) { readable_sizes.push(readable_size) }
 
   // To be readable, it breaks no word, or else those that are wider than a line, or else all the
   // long ones.
@@ -51,8 +57,15 @@ fn fit(words: Str, box: TextBox) -> (List<Text>, F64) {
   }
 }
 
-fn draw_words(words: Str, box: TextBox) -> List<Html> {
+// The margins around a box have room for a few broad letters. More than that need the safe guess.
+fn fit_in_frame(words: Str, box: TextBox) -> (List<Text>, F64) {
   (lines, size) = fit(words, box)
+  if lines.all(line => size * lettering.safe_width(line) < 400.0) { return (lines, size) }
+  fit(words, TextBox { ..box, measure: lettering.safe_width })
+}
+
+fn draw_words(words: Str, box: TextBox) -> List<Html> {
+  (lines, size) = fit_in_frame(words, box)
   top = box.middle - line_spacing * size * F64(lines.size - 1) / 2.0 + 0.3 * size
   var drawn = List<Html>()
   for index, line in lines {

@@ -73,7 +73,7 @@ fn draw_note(note: Note, is_sold: Bool, lots: Lots, slot: Slot) -> Html {
 }
 
 fn widest(lines: [Text]) -> F64 {
-  lines.map(lettering.width).max() else panic("there are no lines")
+  lines.map(lettering.safe_width).max() else panic("there are no lines")
 }
 
 fn name_size(lines: [Text], slot: Slot) -> F64 {
