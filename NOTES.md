@@ -1,10 +1,7 @@
 # Notes
 
 ## Open questions about the spec
-- Which object does a bare "Sold" sell? Here it's the last lot of the latest row that's still in the room. A script can also name one.
-- Does "Going" keep getting faster after a sale? Here it does, and only a new row goes back to the opening tempo.
-- Must the printed tempo be exact for rule 3? Here a beat is rounded down to whole samples, so what's heard can be faster, by at most a quarter of a percent. That first reaches half a beat a minute at the 53rd "Going". The score could print the tempo that's heard instead, which wouldn't rise in even steps.
-- Does a row go on after a title card or the key? Here it doesn't, so in `lamp "Oh." bed. Going` only the bed is repeated. The two halves could be one row instead.
+- When does a card "break well at spaces"? Here it does if no word is wider than half a line at size 14, which is about 21 letters on a card and 25 in a caption. So ordinary prose is never broken inside a word, even where that would just bring it up to 14, and such a caption on two lines is at most 13.5.
 
 ## Rules that must always hold
 1. Once a lot is sold, its note is never heard again. Until then, it always is.
@@ -19,6 +16,10 @@
 10. However words are broken into lines, none is lost, and none runs into another or out of its frame.
 
 ## Other rules
+- A bare "Sold" sells the latest row's last unsold lot.
+- "Going" keeps getting faster across a sale. Only a new row goes back to the opening tempo.
+- The printed tempo rises in even steps, and the beat is rounded down to whole samples, so what's heard can be faster by at most a quarter of a percent.
+- A card or the key ends a row, so in `lamp "Oh." bed. Going` only the bed is repeated.
 - A script can have 52 lots, which is all that a piano has of the scale. Up to 14 start from the A below middle C, and longer lists start lower.
 - A row can be repeated 291 times running, when a beat is down to a hundredth of a second. A sale can last about 13.5 hours, which is all that a WAV holds. More is refused, even if only the score is wanted.
 - A line ends with LF or CR LF. A lone CR is only a space, and doesn't end a row or a comment.

@@ -34,6 +34,11 @@ test "Going repeats the row faster each time, and a new row starts slow" {
     == "lamp:29400 ,:14700 lamp:26460 ,:13230 lamp:24054 ,:12027 bed:14700"
 }
 
+test "a card or the key ends a row" {
+  expect heard("lamp \"Oh.\" bed. Going") == "lamp:14700 bed:14700 bed:13230"
+  expect heard("lamp key bed. Going") == "lamp:14700 KEY bed:14700 bed:13230"
+}
+
 test "a sold note leaves a rest of its own length" {
   expect heard("lamp - - bed. Sold lamp. lamp - - bed. Going")
     == "lamp:44100 bed:14700 SOLD:lamp (lamp):44100 bed:14700 (lamp):39690 bed:13230"
