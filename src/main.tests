@@ -43,6 +43,29 @@ test "a script that sells the house twice is refused, and nothing is saved" with
   })
 }
 
+test "cards that quote or have no spaces, and names of two words, reach the score" with scenarios {
+  quoting = """
+    Lots: bed, lamp
+    bed lamp.
+    “Mine says "home sweet home".”
+    "Mine says “home sweet home”."
+    “Mine says “sold, the bed”.”, going, sold, the bed!
+    """
+  crowded = """
+    Lots: wardrobe, grandfather_clock, writing_desk, hat_stand, lamp.
+    wardrobe grandfather_clock writing_desk hat_stand lamp - wardrobe wardrobe
+    Sold, the grandfather_clock!
+    Going.
+    "おかしいな。私もこれとそっくり同じものを持っている。今朝まで寝室にあったはずなのだが。"
+    """
+  (input, cards, notes) = each((quoting, 4, 6), (crowded, 2, 18))
+  with_tool(() => {
+    expect run_command("- --svg score.svg", input: input) == CommandResult {}
+    svg = saved("score.svg").utf8_lossy()
+    expect (svg.count("<g class=\"card\""), svg.count("<g class=\"note\"")) == (cards, notes)
+  })
+}
+
 test "files that can't be used" with scenarios {
   with_tool(() => {
     expect run_command("x --wav a.wav") == failure(2, "\"x\": no such file or folder")

@@ -43,3 +43,7 @@ refused "the sound and the score can't go to the same place" script --wav - --sv
 status=0
 "$PROGRAM" script --wav "$(printf '%0300d' 0)" 2> message || status=$?
 [ "$status" -eq 3 ]
+
+# A card of one word that nearly fills a WAV is broken into lines, and keeps all its letters.
+printf 'Lots: bed. "%s"' "$(head -c 1200000 /dev/zero | tr '\0' Z)" > long_card
+[ "$("$PROGRAM" long_card --svg - | tr -cd Z | wc -c)" -eq 1200000 ]
