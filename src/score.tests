@@ -287,7 +287,7 @@ test "any name is as large as one or two lines allow, and takes two only to be l
   parts: Name,
   beats: RowBeats,
 ) {
-  spoken = parts.map(((pick, count)) => ["a", "i", "m", "é", "箪"][Int(pick) % 5].repeat(count))
+  spoken = parts.map(((pick, count)) => ["o", "i", "m", "é", "箪"][Int(pick) % 5].repeat(count))
   name = spoken.join("_")
   text = "Lots: {name}. {"{name} ".repeat(8)}. Sold. Going. {name}{"-".repeat(beats - 1)} {name}"
   check_reading(text)
