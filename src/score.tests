@@ -28,7 +28,17 @@ fn drawn_notes(svg: Str) -> List<Drawn> {
 
 const words: List<Text> = ["bed", "clock -", "lamp", "lamp --------", ",", "\nbed", "going", "key"]
 
-fn jumble(picks: [u8]) -> Text { picks.map(pick => words[Int(pick) % words.size]).join(" ") }
+// It stops saying "going" after 291 of them, since one more in a run would be refused.
+fn jumble(picks: [u8]) -> Text {
+  var said = List<Text>(), goings = 0
+  for pick in picks {
+    word = words[Int(pick) % words.size]
+    if word == "going" { goings += 1 }
+    if word != "going" or goings <= 291 { said.push(word) }
+  }
+
+  said.join(" ")
+}
 
 test "the score has every note and hole, in order and at its height" (
   before: List<u8>,
