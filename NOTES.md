@@ -1,38 +1,47 @@
 # Notes
 
 ## Open questions about the spec
-- When does a card "break well at spaces"? Here it does if no word is wider than half a line at size 14, which is about 21 letters on a card and 25 in a caption. So ordinary prose is never broken inside a word, even where that would just bring it up to 14, and such a caption on two lines is at most 13.5.
+None.
 
 ## Rules that must always hold
-1. Once a lot is sold, its note is never heard again. Until then, it always is.
+1. Once a lot is sold, its note is never heard again, in any chord or either hand. Until then, it always is. Every other note is struck as long and as hard as it would have been.
 2. A sold note leaves a rest of exactly its own length, so nothing after it moves.
-3. Score and sound agree: they have the same notes and holes, in the same order, at the same times.
-4. The lots go from low to high, in the order that he lists them.
-5. "Going" plays the same row again, a little faster.
+3. Score and sound agree: they have the same notes and holes in both hands, in the same order, at the same times.
+4. The lots go from low to high, in the order that he lists them. A lot is the same note in either hand.
+5. "Going" plays the same row again, a little faster, with both hands from their start and at one tempo.
 6. The echo grows with every lot sold. Selling the house leaves it as it is.
 7. The same script and seed always make the same files.
 8. Nothing is sold twice, not even the house.
 9. Nothing inside a title card is ever played, sold or repeated.
 10. However words are broken into lines, none is lost, and none runs into another or out of its frame.
+11. The left hand never moves anything. Without it, the tune, gavels and cards fall at the same times, and the same lots are sold.
+12. No piece hides another, or touches the gavel or its block.
 
 ## Other rules
-- A bare "Sold" sells the latest row's last unsold lot.
+- A bare "Sold" sells the tune's last unsold lot, as written, also within a chord. It ignores the left hand. A sale is of one lot.
+- A chord has two to four different lots, with "and" between them and nothing else. If the word after "and" could be a lot but isn't listed, the mistake says that there's no such lot.
+- "Meanwhile" comes straight after its row, with only stops and comments between, and a row has one at most. It needs something to play, if only a breath, and no more beats than the row has.
+- The left hand starts with its row and repeats until the row ends, last breaths included. It's cut off there, even in a held note or hole.
+- A chord of any size is about as loud as one note, and gets quieter as its lots go. The left hand is struck half as hard as the tune.
+- The score gives every note and hole its own piece, name and time. One that's held past a frame's edge carries on as dashes, and isn't drawn again. A name like "wardrobe" is at least size 8 in the fullest chords.
+- Dust sheets have seven shapes, which go by a lot's place in the list. So a lot keeps its own, and only lots that are whole octaves apart share one.
 - "Going" keeps getting faster across a sale. Only a new row goes back to the opening tempo.
 - The printed tempo rises in even steps, and the beat is rounded down to whole samples, so what's heard can be faster by at most a quarter of a percent.
 - A card or the key ends a row, so in `lamp "Oh." bed. Going` only the bed is repeated.
 - A script can have 52 lots, which is all that a piano has of the scale. Up to 14 start from the A below middle C, and longer lists start lower.
 - A row can be repeated 291 times running, when a beat is down to a hundredth of a second. A sale can last about 13.5 hours, which is all that a WAV holds. More is refused, even if only the score is wanted.
 - A line ends with LF or CR LF. A lone CR is only a space, and doesn't end a row or a comment.
-- The words of his patter (lots, going, once, twice, sold, gone, to, key) can't be lots. "A", "an", "the" and "and" are skipped in the list.
-- It's a mistake to sell a lot twice, to say "Going" before any row, or to say a bare "Sold" when the room has lots and the latest row has none of them.
+- The words of his patter (lots, going, once, twice, sold, gone, to, key, meanwhile) can't be lots. "A", "an", "the" and "and" are skipped in the list.
+- It's a mistake to sell a lot twice, to say "Going" before any row, or to say a bare "Sold" when the room has lots and the latest row's tune has none of them.
 - Rows, "Going", cards and the key may follow the sale of the house.
-- A comma at the end of a row is a breath, even in "lamp bed, going". One that touches the stop or closing quote before it isn't, as in "Going..., going".
+- A comma at the end of a row is a breath, even in "lamp bed, going" or "lamp bed, meanwhile bed". One that touches the stop or closing quote before it isn't, as in "Going..., going".
 - A sale has to end its sentence, and a buyer's name runs to that end. The stop in Mr., Mrs., Ms., Dr., Rev. or St. doesn't end it.
 - The echo is hushed for 0.3 seconds as he raises the gavel. Between gavels, the echo of unsold notes rings on through holes and breaths.
 - A held note has died away after six seconds, but keeps its whole length.
 - A card that opens with ” ends as if it had opened with “. One that isn't closed on its line by its own kind of quote, such as `“Oh."`, is a mistake.
 - The music stops for a title card, for a second plus 40 ms a character, inner quotes included. The seed doesn't choose his words.
-- A card or a gavel's caption breaks at spaces. Where a long word would then take it below size 14, the word is broken between characters, with no hyphen, and never between a letter and its accent. Words that are too many to fit at 14 are still set smaller. A lot's name under a tune is broken only between its words.
+- A card or a gavel's caption "breaks well at spaces" if no word is wider than half a line at size 14, which is about 21 letters on a card and 25 in a caption. Then it's never broken inside a word, even where that would bring it up to 14, so such a caption on two lines is at most 13.5.
+- Any other card or caption breaks at spaces too. Where a long word would then take it below size 14, the word is broken between characters, with no hyphen, and never between a letter and its accent. Words that are too many to fit at 14 are still set smaller. A lot's name under a tune is broken only between its words.
 - He has eight suspicions at most, so with more lots than that, some sales pass without a card.
 - The key sounds only where the script says so. Every sale ends with 2.5 seconds for the echo, shown as "The End".
 - Nothing is saved if the script has a mistake. The WAV is saved first, and stays if the SVG then can't be.
