@@ -5,7 +5,24 @@
 pub data Mark { name: Text, is_pale: Bool = false, start: Int, beats: Int = 1, length: Int }
 
 // A silhouette, with its feet at (x, y).
-pub data Piece { shape: Text, is_pale: Bool, x: Int, y: Int }
+pub data Piece { shape: Text, is_pale: Bool, x: Int, y: Int, scale: F64 }
+
+pub data Area { left: F64, right: F64, top: F64, bottom: F64 }
+
+// The room that the largest silhouette would take up in its place, with the halo of a pale patch.
+pub fn Piece.area(self) -> Area {
+  (x, y) = (F64(@x), F64(@y))
+  Area {
+    left: x - 31.0 * @scale,
+    right: x + 31.0 * @scale,
+    top: y - 69.0 * @scale,
+    bottom: y + 3.0 * @scale,
+  }
+}
+
+pub fn Area.touches(self, other: Area) -> Bool {
+  @left <= other.right and other.left <= @right and @top <= other.bottom and other.top <= @bottom
+}
 
 // A line of the script's own words, and the room that it takes up in the frame.
 pub data Span { words: Text, size: F64, left: F64, right: F64, top: F64, bottom: F64 }
@@ -136,8 +153,9 @@ fn Reader.look(edit self, tag: Str, edit picture: Picture) {
 
   if attribute(tag, "href").cut_last('-') is (shape, some(look)) {
     (x, y) = translation(tag)
-    expect 0.3 < numbers(between(tag, "scale(", ")"))[0] < 1.1
-    picture.pieces.push(Piece { shape: shape[1..], is_pale: look == "patch", x, y })
+    scale = numbers(between(tag, "scale(", ")"))[0]
+    expect 0.3 < scale < 1.1
+    picture.pieces.push(Piece { shape: shape[1..], is_pale: look == "patch", x, y, scale })
   } else if tag.contains("stroke-dasharray") {
     piece = picture.pieces.last() else panic("the dashes follow nothing")
     expect attribute(tag, "stroke") == if piece.is_pale { "#f3e9cf" } else { "#1c1510" }

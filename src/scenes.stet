@@ -95,10 +95,13 @@ pub fn door() -> Html {
 fn draw_stock(sale: Sale, cue: Cue) -> List<Html> {
   lots = sale.lots.size
   columns = max(5, (3 * lots).isqrt())
-  spacing = 260 / columns
+
+  // One row stays below the gavel and its block. More than one have to stand further off.
+  (left, width) = if lots <= columns { (130, 260) } else { (144, 240) }
+  spacing = width / columns
   List.filled_by(lots, lot => {
     (x, y) =
-      (130 + spacing * (lot % columns) + spacing / 2, 250 - spacing * 6 / 5 * (lot / columns))
+      (left + spacing * (lot % columns) + spacing / 2, 250 - spacing * 6 / 5 * (lot / columns))
     silhouettes.draw(sale.lots[lot], sale.sold[..cue.sold].has(lot), x, y, 100 * spacing / 58)
   })
 }

@@ -1,7 +1,7 @@
 import unicode/wrapping
 import ./lettering
 import ./patter
-import ./reader { Mark, Picture, Span, between }
+import ./reader { Area, Mark, Picture, Span, between }
 import ./scale { LotCount }
 
 fn sale_of(text: Str) -> Sale { sale.conduct(patter.parse(text)) }
@@ -435,6 +435,23 @@ test "every gavel shows just the lots that are gone, in a room that rings furthe
 
   rings = gavels.map(gavel => gavel.rings)
   expect rings.is_sorted() and Set.of(rings).size == min(names.size, 7)
+}
+
+// These are measured from scenes.svg.
+const gavel_area = Area { left: 83.0, right: 138.0, top: 109.0, bottom: 154.0 }
+const block_area = Area { left: 103.0, right: 134.0, top: 170.0, bottom: 184.0 }
+const rostrum_area = Area { left: 8.0, right: 124.0, top: 176.0, bottom: 250.0 }
+const sold_area = Area { left: 160.0, right: 372.0, top: 40.0, bottom: 79.0 }
+
+test "the furniture is clear of the gavel and its block, however many lots there are" {
+  names = crates(each(1..53))
+  pieces = scenes_in("Lots: {names.join(" ")}. Sold crate0")[0].pieces
+  expect pieces.size == names.size
+  for area in pieces.map(piece => piece.area()) {
+    expect [gavel_area, block_area, rostrum_area, sold_area].filter(other => area.touches(other))
+      == []
+    expect area.right < 400.0
+  }
 }
 
 test "the headings, the cards, the key and the end say what's happening" {
