@@ -1,6 +1,6 @@
 // The furniture that the auctioneer knows by sight.
 
-// `blemish` is what he recognizes it by.
+// `blemish` is what he recognizes it by. No name picks a sheet, since each has an underscore.
 pub table Furniture | blemish: Str {
   wardrobe          | "a door that sticks"
   bed               | "a dip on the left side"
@@ -15,6 +15,12 @@ pub table Furniture | blemish: Str {
   trunk             | "a label from Ostend"
   cradle            | "tooth marks on the rail"
   under_a_sheet     | "a scratch on the back"
+  tall_sheet        | "a scratch on the back"
+  low_sheet         | "a scratch on the back"
+  peaked_sheet      | "a scratch on the back"
+  humped_sheet      | "a scratch on the back"
+  headed_sheet      | "a scratch on the back"
+  stepped_sheet     | "a scratch on the back"
 }
 
 // Goes by a name's last word, so that a grandfather_clock is a clock.
@@ -28,4 +34,4 @@ pub fn spoken(name: Str) -> Text { name.replace("_", " ") }
 
 expect named("lamp") == :lamp
 expect named("old_grandfather_clock") == :clock
-expect named("aspidistra") == :under_a_sheet
+expect named(each("aspidistra", "tall_sheet")) == :under_a_sheet

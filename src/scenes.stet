@@ -102,7 +102,7 @@ fn draw_stock(sale: Sale, cue: Cue) -> List<Html> {
   List.filled_by(lots, lot => {
     (x, y) =
       (left + spacing * (lot % columns) + spacing / 2, 250 - spacing * 6 / 5 * (lot / columns))
-    silhouettes.draw(sale.lots[lot], sale.sold[..cue.sold].has(lot), x, y, 100 * spacing / 58)
+    silhouettes.draw(lot, sale.lots, sale.sold[..cue.sold].has(lot), x, y, 100 * spacing / 58)
   })
 }
 

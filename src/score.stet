@@ -59,11 +59,11 @@ fn draw_strip(sale: Sale, strip: [Frame], number: Int, edit rng: Rng) -> Html {
     """
 }
 
-fn draw_top(height: Int) -> Html {
+fn draw_top(sale: Sale, height: Int) -> Html {
   """
     <svg xmlns="http://www.w3.org/2000/svg" viewBox="0 0 {page_width} {height}" width="{page_width}" height="{height}">
     <title>Everything Must Go</title>
-    <defs>{shared_definitions}{scenes.definitions}{silhouettes.definitions()}</defs>
+    <defs>{shared_definitions}{scenes.definitions}{silhouettes.definitions(sale.lots)}</defs>
     <rect width="{page_width}" height="{height}" fill="#e9e2d0"/>
     <text x="{page_width / 2}" y="74" font-size="46" letter-spacing="14" style="fill: #1c1510">EVERYTHING MUST GO</text>
 
@@ -75,7 +75,7 @@ pub fn write<E>(sale: Sale, seed: u64, add: fn([u8]) fails E) uses nothing {
   var rng = random.new(seed)
   all_frames = frames.cut(sale.cues)
   strips = all_frames.size.ceil_div(frames_per_strip)
-  add(draw_top(title_height + strips * strip_pitch + margin).xml())
+  add(draw_top(sale, title_height + strips * strip_pitch + margin).xml())
   for number in 0..strips {
     add(draw_strip(sale, all_frames.chunk_up_to(number, frames_per_strip), number, edit rng).xml())
   }

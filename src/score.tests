@@ -474,8 +474,8 @@ test "the headings, the cards, the key and the end say what's happening" {
 test "every piece has its own shape, in ink and as a pale patch" {
   names = [
     "wardrobe", "bed", "clock", "chair", "lamp", "table", "mirror", "sofa", "piano", "vase",
-    "trunk", "cradle", "crate",
-  ]
+    "trunk", "cradle",
+  ].map(name => "{name}") + crates(7)
   row = names.join(" ")
   svg = svg_of(sale_of("Lots: {row}. {row}. {"Sold. ".repeat(names.size)} Going. Key"))
 
@@ -496,4 +496,15 @@ test "every piece has its own shape, in ink and as a pale patch" {
     expect patch.contains("class=\"pale\" d=\"{outline}\"") and not patch.contains("\"ink\"")
     expect outlines.add(outline)
   }
+}
+
+test "a dust sheet keeps its shape all through the score, and differs from its neighbors" {
+  names = crates(each(2, 7, 8, 52))
+  row = names.join(" ")
+  svg = svg_of(sale_of("Lots: {row}. {row}. Sold. Going"))
+  shapes = reader.read(svg).flat_map(picture => picture.pieces).map(piece => piece.shape)
+  listed = shapes[..names.size]
+  expect shapes == listed.list().repeat(4)
+  expect Set.of(listed).size == min(names.size, 7)
+  for lot in 1..names.size { expect listed[lot] != listed[lot - 1] }
 }

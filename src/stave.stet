@@ -57,7 +57,7 @@ fn draw_note(note: Note, is_sold: Bool, lots: Lots, slot: Slot) -> Html {
   // A very long note has a frame to itself, and its dashes are closer together than beats are.
   beat = max(slot.width / note.beats, tune_width / frames.max_beats)
   (x, y) = (slot.left + beat / 2, rail_height(note.lot, lots))
-  piece = silhouettes.draw(lots[note.lot], is_sold, x, y, 100 * beat / 59)
+  piece = silhouettes.draw(note.lot, lots, is_sold, x, y, 100 * beat / 59)
 
   var dashes = List<Html>()
   if note.beats > 1 {
@@ -106,9 +106,10 @@ fn draw_name(name: Str, is_sold: Bool, x: Int, slot: Slot) -> List<Html> {
 fn draw_cue(cue: Cue, lots: Lots, slot: Slot) -> Html {
   // A note or a hole is drawn once, as its own lot on its own rail. Only a hole is a pale patch.
   claim silhouettes.draw.calls.size == if cue.event is :note(_) | :hole(_) { 1 } else { 0 }
-  claim before silhouettes.draw(name, is_sold, _, y, _) {
+  claim before silhouettes.draw(lot, list, is_sold, _, y, _) {
     cue.event is :note(note) | :hole(note)
-      and lots.get(note.lot) == name
+      and lot == note.lot
+      and list == lots
       and y == rail_height(note.lot, lots)
       and is_sold == (cue.event is :hole(_))
   }
