@@ -13,8 +13,7 @@ const lookahead = 48
 // Returns none for a cue that isn't part of a tune.
 pub fn beats(cue: Cue) -> Int? {
   match cue.event {
-    :note(note) | :hole(note) => note.beats
-    :breath => 1
+    :step(step, _) => step.beats()
     :heading(_) | :gavel(_, _) | :card(_) | :key | :end => none
   }
 }
@@ -25,9 +24,9 @@ fn phrase(cues: [Cue]) -> List<Int> {
 
   var lengths = List<Int>(), has_breathed = false
   for cue in cues.first_items(lookahead) {
-    if has_breathed and cue.event is not :breath { break }
+    if has_breathed and cue.event is not :step(:breathe, _) { break }
     lengths.push(beats(cue) else break)
-    has_breathed = cue.event is :breath
+    has_breathed = cue.event is :step(:breathe, _)
   }
 
   lengths
@@ -60,7 +59,7 @@ fn frame_size(cues: [Cue]) -> Size {
 
 spec fn end_of(frames: [Frame]) -> Int { frames.last()?.end else 0 }
 
-spec fn is_tune(cue: Cue) -> Bool { cue.event is :note(_) | :hole(_) | :breath }
+spec fn is_tune(cue: Cue) -> Bool { cue.event is :step(_, _) }
 
 spec fn is_one_picture(cues: [Cue]) -> Bool {
   cues.size == 1 or every at, cue in cues { is_tune(cue) or (at == 0 and cue.event is :heading(_)) }

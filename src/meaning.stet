@@ -1,11 +1,11 @@
 // What a script means, for the claim on `sale.conduct`. It follows README.md, and shares no code
 // with the conductor, so that one slip can't change both.
-import ./patter { Call, Note, Said, Step }
+import ./patter { Call, Chord, Said, Step }
 import ./sale { Cue, Heading }
 import ./scale { Lot, LotCount }
 
-// One thing that happens in a sale. A step is the same act whether it's a note or a hole, so a sale
-// can't change its length.
+// One thing that happens in a sale. A step is the same act whichever of its lots are holes, so a
+// sale can't change its length.
 pub spec type Act =
   | list
   | row
@@ -27,8 +27,7 @@ pub spec fn announcing(heading: Heading) -> Act {
 pub spec fn act_of(cue: Cue) -> [Act] {
   match cue.event {
     :heading(heading) => [announcing(heading)]
-    :note(note) | :hole(note) => [:step(:play(note), cue.length)]
-    :breath => [:step(:breathe, cue.length)]
+    :step(step, _) => [:step(step, cue.length)]
     :gavel(lot, buyer) => [:gavel(lot, buyer)]
     :card(_) => []
     :key => [:key]
@@ -64,9 +63,13 @@ pub spec fn speeds_up(calls: [Said]) -> Bool {
   beat(goings_after(calls)) < beat(goings_after(calls[..calls.size - 1]))
 }
 
-pub spec fn timed(step: Step, beat: Int) -> Act {
-  :step(step, if step is :play(note) { note.beats * beat } else { beat })
+pub spec fn beats_of(step: Step) -> Int {
+  if step is :play(chord) { chord.beats } else { 1 }
 }
+
+pub spec fn plays(step: Step, lot: Lot) -> Bool { step is :play(chord) and chord.lots.has(lot) }
+
+pub spec fn timed(step: Step, beat: Int) -> Act { :step(step, beats_of(step) * beat) }
 
 pub spec fn tune(row: [Step], beat: Int) -> [Act] { row.map(step => timed(step, beat)) }
 
@@ -80,10 +83,15 @@ pub spec fn is_house_gone(acts: [Act]) -> Bool {
 
 pub spec fn count_gone(acts: [Act]) -> Int { acts.count(act => act is :gavel(some(_), _)) }
 
-// The last lot in the row that's still in the room.
+pub spec fn last_in_room(lots: [Lot], acts: [Act]) -> Lot? {
+  last = lots.last() else return none
+  if is_gone(acts, last) { last_in_room(lots[..lots.size - 1], acts) } else { last }
+}
+
+// The last lot in the row that's still in the room, as it's written, even within a chord.
 pub spec fn on_offer(row: [Step], acts: [Act]) -> Lot? {
   last = row.last() else return none
-  if last is :play(note) and not is_gone(acts, note.lot) { return note.lot }
+  if last is :play(chord) and last_in_room(chord.lots, acts) is some(lot) { return lot }
   on_offer(row[..row.size - 1], acts)
 }
 
@@ -114,7 +122,7 @@ pub spec fn makes_sense(call: Call, row: [Step], goings: Int, acts: [Act], lots:
 
 // Each lot sounds once as he lists it, and then he breathes.
 pub spec fn listing(lots: LotCount) -> [Step] {
-  range_list(0, lots).map(lot => Step.play(Note { lot, beats: 1 })) + [:breathe]
+  range_list(0, lots).map(lot => Step.play(Chord { lots: [lot], beats: 1 })) + [:breathe]
 }
 
 // All the acts, from the list of lots to the last of these calls.

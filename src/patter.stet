@@ -5,8 +5,20 @@ import ./scale { Lot }
 
 pub type Beats = Int where it >= 1
 
-pub data Note { lot: Lot, beats: Beats }
-pub type Step = play(Note) | breathe
+// The lots that are struck together, as they're written. A single note is a chord of one.
+pub const max_chord = 4
+pub type ChordLots = List<Lot> where 1 <= it.size <= max_chord
+
+pub data Chord { lots: ChordLots, beats: Beats }
+pub type Step = play(Chord) | breathe
+
+pub fn Step.beats(self) -> Beats {
+  if self is :play(chord) { chord.beats } else { 1 }
+}
+
+pub fn Step.lots(self) -> [Lot] {
+  if self is :play(chord) { chord.lots } else { [] }
+}
 
 pub type Call =
   | row(List<Step>)
@@ -171,7 +183,7 @@ fn Line.read_row(edit self, lots: Lots) -> List<Step> {
     } else {
       lot = @read_lot(lots)
       dashes = @scanner.eat_chars_while(c => c.is_space() or is_dash(c)).char_list().count(is_dash)
-      steps.push(:play(Note { lot, beats: 1 + dashes }))
+      steps.push(:play(Chord { lots: [lot], beats: 1 + dashes }))
     }
   }
 

@@ -2,7 +2,7 @@ fn calls(text: Str) -> List<Call> {
   parse("Lots: wardrobe, bed, lamp.\n{text}").calls.map(said => said.call)
 }
 
-fn play(lot: Lot, beats: Beats = 1) -> Step { :play(Note { lot, beats }) }
+fn play(lot: Lot, beats: Beats = 1) -> Step { :play(Chord { lots: [lot], beats }) }
 
 fn complaint(text: Str) -> Text {
   _ = parse(text) catch Mistake(mistake) { return "{mistake.line}: {mistake.message}" }

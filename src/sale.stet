@@ -1,7 +1,7 @@
 // Conducts the sale that a script describes. The result is one list of timed cues, which is all
 // that the sound and the score are made from.
 import ./meaning { acts_of }
-import ./patter { Call, Lots, Mistake, Note, Script, Step }
+import ./patter { Call, Chord, Lots, Mistake, Script, Step }
 import ./scale { Lot }
 import ./suspicions
 
@@ -26,9 +26,7 @@ fn Heading.goings(self) -> Goings {
 
 pub type Event =
   | heading(Heading)
-  | note(Note)
-  | hole(Note)  // The rest that a sold note leaves.
-  | breath
+  | step(Step, holes: List<Lot>)   // Its lots that are sold leave holes, and the rest are notes.
   | gavel(lot: Lot?, buyer: Text)  // With no lot, it sells the house.
   | card(Text)
   | key
@@ -39,6 +37,14 @@ pub data Cue {
   length: Samples,
   event: Event,
   sold: Size,  // How many lots are gone when it's over.
+}
+
+// A step as it's performed.
+pub data Stroke { start: Samples, length: Samples, step: Step, holes: List<Lot> }
+
+pub fn Cue.stroke(self) -> Stroke? {
+  :step(step, holes) = @event else return none
+  Stroke { start: @start, length: @length, step, holes }
 }
 
 pub type Sale {
@@ -86,10 +92,15 @@ spec fn sell_the_same(one: Event, other: Event) -> Bool {
 
 spec fn count_sold(cues: [Cue]) -> Int { cues.count(cue => cue.event is :gavel(some(_), _)) }
 
+spec fn are_holes(holes: [Lot], step: Step, earlier: [Cue]) -> Bool {
+  every lot: Lot {
+    holes.has(lot) == (meaning.plays(step, lot) and was_sold(earlier, lot))
+  }
+}
+
 spec fn may_follow(earlier: [Cue], event: Event) -> Bool {
   match event {
-    :note(note) => not was_sold(earlier, note.lot)
-    :hole(note) => was_sold(earlier, note.lot)
+    :step(step, holes) => are_holes(holes, step, earlier)
     :gavel(some(lot), _) => not was_sold(earlier, lot)
     :gavel(none, _) => not was_house_sold(earlier)
     else => true
@@ -104,12 +115,7 @@ proof fn acts_show_sales(cues: [Cue]) {
 
 // Whether a cue performs this step of a row. Its length is the same, sold or not.
 spec fn performs(cue: Cue, step: Step, beat: Int) -> Bool {
-  match step {
-    :breathe => cue.event is :breath and cue.length == beat
-    :play(written) => cue.event is :note(note) | :hole(note)
-      and note == written
-      and cue.length == written.beats * beat
-  }
+  cue.event is :step(played, _) and played == step and cue.length == meaning.beats_of(step) * beat
 }
 
 table Refusal     | message: Str {
@@ -147,6 +153,12 @@ fn Sale.add(edit self, length: Int, take event: Event) {
   @length += length
 }
 
+fn Sale.holes_in(self, step: Step) -> List<Lot> {
+  claim are_holes(result, step, @cues)
+
+  step.lots().filter(lot => @sold.has(lot))
+}
+
 fn Sale.play_step(edit self, step: Step, beat: Samples) {
   claim if succeeds {
     @cues.size == old @cues.size + 1
@@ -158,13 +170,8 @@ fn Sale.play_step(edit self, step: Step, beat: Samples) {
     acts_of(@cues) == acts_of(old @cues) + [meaning.timed(step, beat)]
   }
 
-  match step {
-    :breathe => @add(beat, :breath)
-    :play(note) => {
-      length = note.beats.checked_mul(beat) else fail Refusal.too_long
-      @add(length, if @sold.has(note.lot) { :hole(note) } else { :note(note) })
-    }
-  }
+  length = step.beats().checked_mul(beat) else fail Refusal.too_long
+  @add(length, :step(step, @holes_in(step)))
 }
 
 fn Sale.play(edit self, heading: Heading, row: [Step]) {
@@ -198,8 +205,22 @@ fn Sale.list_lots(edit self) {
     acts_of(@cues) == acts_of(old @cues) + meaning.acts_for(@lots.size, [])
   }
 
-  row = List.filled_by(@lots.size, lot => Step.play(Note { lot, beats: 1 }))
+  row = List.filled_by(@lots.size, lot => Step.play(Chord { lots: [lot], beats: 1 }))
   @play(:lots, row + [:breathe])
+}
+
+fn Sale.last_unsold(self, lots: [Lot]) -> Lot? {
+  claim result == meaning.last_in_room(lots, acts_of(@cues))
+
+  proof acts_show_sales(@cues)
+  for at, lot in reverse lots {
+    invariant meaning.last_in_room(lots, acts_of(@cues))
+      == meaning.last_in_room(lots[..at], acts_of(@cues))
+
+    if not @sold.has(lot) { return lot }
+  }
+
+  none
 }
 
 // The lot that a bare "Sold" means: the last one in the row that's still in the room.
@@ -214,7 +235,7 @@ fn Sale.lot_on_offer(self, row: [Step]) -> Lot? {
   for at, step in reverse row {
     invariant meaning.on_offer(row, acts_of(@cues)) == meaning.on_offer(row[..at], acts_of(@cues))
 
-    if step is :play(note) and not @sold.has(note.lot) { return note.lot }
+    if @last_unsold(step.lots()) is some(lot) { return lot }
   }
 
   if @sold.size < @lots.size { fail Refusal.nothing_offered }

@@ -1,3 +1,5 @@
+import ./listener { lone_note }
+
 fn sale_of(text: Str) -> Sale { conduct(patter.parse("Lots: bed, chair, lamp.\n{text}")) }
 
 // Spells out the cues between the list of lots and the end, with holes in parentheses.
@@ -6,11 +8,20 @@ fn heard(text: Str) -> Text {
   sale.cues[5..sale.cues.size - 1].filter_map(cue => spell(sale, cue)).join(" ")
 }
 
+fn spell_stroke(sale: Sale, stroke: Stroke) -> Text {
+  :play(chord) = stroke.step else return ",:{stroke.length}"
+  names = chord.lots.map(lot => if stroke.holes.has(lot) {
+    "({sale.lots[lot]})"
+  } else {
+    "{sale.lots[lot]}"
+  })
+
+  "{names.join("+")}:{stroke.length}"
+}
+
 fn spell(sale: Sale, cue: Cue) -> Text? {
   match cue.event {
-    :note(note) => "{sale.lots[note.lot]}:{cue.length}"
-    :hole(note) => "({sale.lots[note.lot]}):{cue.length}"
-    :breath => ",:{cue.length}"
+    :step(_, _) => spell_stroke(sale, try cue.stroke())
     :gavel(some(lot), _) => "SOLD:{sale.lots[lot]}"
     :gavel(none, _) => "SOLD"
     :key => "KEY"
@@ -132,7 +143,10 @@ const sample: [u8] = embed "../samples/house-clearance.txt"
 
 test "the sample ends with only the gavel and his door key" {
   sale = conduct(patter.parse(sample.utf8_lossy()))
-  last_note = sale.cues.find_last_where(cue => cue.event is :note(_)) else panic("there are notes")
-  ending = sale.cues[last_note + 1..].filter(cue => cue.event is not :hole(_) | :breath)
+  last_note =
+    sale.cues.find_last_where(cue => lone_note(cue) is not none) else panic("there are notes")
+  ending = sale.cues[last_note + 1..].filter(
+    cue => not (listener.is_lone_hole(cue) or cue.event is :step(:breathe, _))
+  )
   expect ending.filter_map(cue => spell(sale, cue)) == ["SOLD:bed", "SOLD", "KEY"]
 }

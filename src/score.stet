@@ -28,12 +28,12 @@ fn timecode(at: Samples) -> Text {
 fn draw_picture(sale: Sale, frame: Frame) -> Html {
   cue = sale.cues[frame.first]
   match cue.event {
-    :heading(_) | :note(_) | :hole(_) | :breath =>
-      stave.draw(sale.cues[frame.first..frame.end], sale.lots)
-    :gavel(lot, buyer) => stave.timed("gavel", cue, scenes.gavel(sale, cue, lot, buyer))
-    :card(words) => stave.timed("card", cue, scenes.card(words))
-    :key => stave.timed("key", cue, scenes.door())
-    :end => stave.timed("end", cue, scenes.end())
+    :heading(_) | :step(_, _) => stave.draw(sale.cues[frame.first..frame.end], sale.lots)
+    :gavel(lot, buyer) =>
+      stave.timed("gavel", cue.start, cue.length, scenes.gavel(sale, cue, lot, buyer))
+    :card(words) => stave.timed("card", cue.start, cue.length, scenes.card(words))
+    :key => stave.timed("key", cue.start, cue.length, scenes.door())
+    :end => stave.timed("end", cue.start, cue.length, scenes.end())
   }
 }
 

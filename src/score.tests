@@ -1,5 +1,6 @@
 import unicode/wrapping
 import ./lettering
+import ./listener
 import ./patter
 import ./reader { Area, Mark, Picture, Span, between }
 import ./scale { LotCount }
@@ -46,14 +47,9 @@ test "the score has every note and hole, in order and at its height" (
 ) {
   sale = sale_of("Lots: bed, clock, lamp\nbed {jumble(before)}. Sold clock. clock {jumble(after)}")
   var expected = List<Drawn>()
-  for cue in sale.cues {
-    (lot, suffix) = match cue.event {
-      :note(note) => (note.lot, "-ink")
-      :hole(note) => (note.lot, "-patch")
-      else => continue
-    }
-
-    (start, length) = ("{cue.start}", "{cue.length}")
+  for note in sale.cues.flat_map(listener.notes_in) {
+    (lot, suffix) = (note.lot, if note.is_hole { "-patch" } else { "-ink" })
+    (start, length) = ("{note.start}", "{note.length}")
     expected.push(Drawn { start, length, shape: "{sale.lots[lot]}{suffix}", y: "{250 - 34 * lot}" })
   }
 
@@ -110,16 +106,12 @@ test "the seed decides the scratches, and leaves the notes alone" (seed: u32) {
 
 // The notes, holes and breaths that the WAV is made from.
 fn marks_heard(sale: Sale) -> List<Mark> {
-  sale.cues.filter_map(cue => match cue.event {
-    :note(note) | :hole(note) => some(Mark {
-      name: sale.lots[note.lot],
-      is_pale: cue.event is :hole(_),
-      start: cue.start,
-      beats: note.beats,
-      length: cue.length,
+  sale.cues.filter_map(cue => cue.stroke()).flat_map(stroke => {
+    breath = Mark { name: ",", start: stroke.start, length: stroke.length }
+    :play(chord) = stroke.step else return [breath]
+    chord.lots.sorted().map(lot => {
+      Mark { ..breath, name: sale.lots[lot], is_pale: stroke.holes.has(lot), beats: chord.beats }
     })
-    :breath => some(Mark { name: ",", start: cue.start, length: cue.length })
-    else => none
   })
 }
 

@@ -24,6 +24,14 @@ pub fn add_ring(edit sound: [F64], ring: Ring) {
   }
 }
 
+// Adds another sound that starts at the same time.
+pub fn mix_in(edit sound: List<F64>, other: [F64]) {
+  claim sound.size == max(old sound.size, other.size)
+
+  sound.grow_to(other.size, 0.0)
+  for at, level in other { sound[at] += level }
+}
+
 // A volume that stays at 1, and falls smoothly to 0 as the last `span` samples run out.
 pub fn fade_out(samples_left: Int, span: Int) -> F64 {
   if samples_left >= span { return 1.0 }

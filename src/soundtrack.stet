@@ -3,28 +3,59 @@ import random
 import ./effects
 import ./piano { Piano }
 import ./room { Room }
-import ./sale { Cue, Sale }
+import ./sale { Cue, Sale, Stroke }
+import ./scale { Lot }
 import ./signal
 import ./wav
 
 const piece_bytes = 65_536
 
-// What a cue adds to the room. It may end before the cue does, and the rest is silence.
-fn sound_of(cue: Cue, piano: Piano, seed: u64) -> List<F64> {
-  // The piano plays a note's own lot, once, and plays for no other cue.
-  claim before Piano.play(_, lot, start, length) {
-    cue.event is :note(note) and lot == note.lot and start == cue.start and length == cue.length
+// The lots that are heard, from low to high, so that it doesn't matter how a chord is written.
+fn notes_of(stroke: Stroke) -> List<Lot> {
+  claim every lot: Lot {
+    result.has(lot) == (stroke.step.lots().has(lot) and not stroke.holes.has(lot))
   }
 
-  claim Piano.play.calls.size == if cue.event is :note(_) { 1 } else { 0 }
-  claim if cue.event is :hole(_) | :breath { result.is_empty() }
+  claim result.size == stroke.step.lots().count(lot => not stroke.holes.has(lot))
 
+  stroke.step.lots().filter(lot => not stroke.holes.has(lot)).sorted()
+}
+
+fn strike(stroke: Stroke, piano: Piano) -> List<F64> {
+  // The piano plays each note's own lot, once and for the whole stroke, and nothing else.
+  claim before Piano.play(_, lot, start, length) {
+    notes_of(stroke).get(Piano.play.calls.size) == lot
+      and start == stroke.start
+      and length == stroke.length
+  }
+
+  claim Piano.play.calls.size == notes_of(stroke).size
+  claim result.size <= stroke.length
+  claim if notes_of(stroke).is_empty() { result.is_empty() }
+
+  var sound = List<F64>()
+  for done, lot in notes_of(stroke) {
+    invariant Piano.play.calls.size == done
+
+    signal.mix_in(edit sound, piano.play(lot, stroke.start, stroke.length))
+  }
+
+  sound
+}
+
+// What a cue adds to the room. It may end before the cue does, and the rest is silence.
+fn sound_of(cue: Cue, piano: Piano, seed: u64) -> List<F64> {
+  // A step is struck once, and the piano plays for no other cue.
+  claim before strike(stroke, _) { cue.stroke() == stroke }
+  claim strike.calls.size == if cue.event is :step(_, _) { 1 } else { 0 }
+  claim if cue.event is not :step(_, _) { Piano.play never called }
+
+  if cue.stroke() is some(stroke) { return strike(stroke, piano) }
   var rng = random.stream(seed, cue.start)
   match cue.event {
-    :note(note) => piano.play(note.lot, cue.start, cue.length)
     :gavel(_, _) => effects.gavel(edit rng)
     :key => effects.door_key(edit rng)
-    :hole(_) | :breath | :heading(_) | :card(_) | :end => []
+    :step(_, _) | :heading(_) | :card(_) | :end => []
   }
 }
 

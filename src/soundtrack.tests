@@ -1,4 +1,5 @@
 import math { tau }
+import ./listener { is_lone_hole, lone_note }
 import ./patter
 
 fn sale_of(text: Str) -> Sale { sale.conduct(patter.parse(text)) }
@@ -38,7 +39,7 @@ test "each note is heard at its own time and pitch" {
   levels = record(sale)
   expect levels.size == sale.length
   for cue in sale.cues {
-    :note(note) = cue.event else continue
+    note = lone_note(cue) else continue
     expect five_pitches.find_max_by(hertz => strength(during(levels, cue), hertz)) == note.lot
   }
 }
@@ -65,17 +66,17 @@ test "every lot of a long list is heard at its own pitch, up the scale from an A
 
   sale = sale_of("Lots: {crates(lots).join(" ")}. {crates(lots).join(" - - ")} - -")
   levels = record(sale)
-  row = sale.cues.filter(cue => cue.event is :note(_))[lots..]
+  row = sale.cues.filter(cue => lone_note(cue) is not none)[lots..]
   expect row.map(cue => key_heard(during(levels, cue))) == expected
 }
 
 test "nothing is played in a hole, and each sound fits in its cue" {
   sale = sale_of("{five_lots}Sold bed. lamp bed - lamp. Key")
   piano = Piano(5, 1)
-  expect sale.cues.count(cue => cue.event is :hole(_)) == 1
+  expect sale.cues.count(cue => is_lone_hole(cue)) == 1
   for cue in sale.cues {
     expect sound_of(cue, piano, 1).size <= cue.length
-    if cue.event is :hole(_) { expect sound_of(cue, piano, 1).is_empty() }
+    if is_lone_hole(cue) { expect sound_of(cue, piano, 1).is_empty() }
   }
 }
 
@@ -117,7 +118,7 @@ fn mix(sale: Sale, seed: u64) -> List<F64> {
   var gone_from = Map.of_pairs([(0, 0)]), gone = 0
   for cue in sale.cues {
     var rng = random.stream(seed, cue.start), sound = List<F64>()
-    if cue.event is :note(note) { sound = piano.play(note.lot, cue.start, cue.length) }
+    if lone_note(cue) is some(note) { sound = piano.play(note.lot, cue.start, cue.length) }
     if cue.event is :key { sound = effects.door_key(edit rng) }
     if cue.event is :gavel(lot, _) {
       sound = effects.gavel(edit rng)
@@ -157,7 +158,7 @@ test "a note is heard to its last beat, however long or quick" {
   sale = sale_of("Lots: bed. bed {"- ".repeat(7)}. bed{" going".repeat(291)}")
   piano = Piano(1, 1)
   for cue in sale.cues {
-    :note(note) = cue.event else continue
+    note = lone_note(cue) else continue
     sound = sound_of(cue, piano, 1)
     expect sound.size == cue.length
     expect loudness(sound.last_items(cue.length / note.beats)) > 0.003
@@ -170,6 +171,6 @@ test "the echo doesn't fill in a hole, even in a nearly empty room" {
   sale = sale_of("{five_lots}{others.map(name => "Sold {name}.").join("")} {kept} {others[0]}")
   levels = record(sale)
   [.., note, hole, _] = sale.cues else panic("the row ends the sale")
-  expect hole.event is :hole(_)
+  expect is_lone_hole(hole)
   expect loudness(during(levels, hole)) < 0.6 * loudness(during(levels, note))
 }

@@ -4,8 +4,8 @@ import markup
 import ./frames
 import ./furniture
 import ./lettering
-import ./patter { Lots, Note }
-import ./sale { Cue, Heading }
+import ./patter { Beats, Lots }
+import ./sale { Cue, Heading, Samples, Stroke }
 import ./scale { Lot }
 import ./silhouettes
 
@@ -53,15 +53,27 @@ fn draw_tempo(goings: sale.Goings) -> Html {
 // The part of the wall that a cue has to itself.
 data Slot { left: Int, width: Int }
 
-fn draw_note(note: Note, is_sold: Bool, lots: Lots, slot: Slot) -> Html {
+// Draws one of a stroke's lots, with its name and a dash for each of the slot's other beats.
+fn draw_note(stroke: Stroke, lot: Lot, beats: Beats, lots: Lots, slot: Slot) -> Html {
+  // A note or a hole is drawn once, as its own lot on its own rail. Only a hole is a pale patch.
+  claim silhouettes.draw.calls.size == 1
+  claim before silhouettes.draw(drawn, list, is_pale, _, y, _) {
+    drawn == lot
+      and list == lots
+      and y == rail_height(lot, lots)
+      and is_pale == stroke.holes.has(lot)
+  }
+
+  is_sold = stroke.holes.has(lot)
+
   // A very long note has a frame to itself, and its dashes are closer together than beats are.
-  beat = max(slot.width / note.beats, tune_width / frames.max_beats)
-  (x, y) = (slot.left + beat / 2, rail_height(note.lot, lots))
-  piece = silhouettes.draw(note.lot, lots, is_sold, x, y, 100 * beat / 59)
+  beat = max(slot.width / beats, tune_width / frames.max_beats)
+  (x, y) = (slot.left + beat / 2, rail_height(lot, lots))
+  piece = silhouettes.draw(lot, lots, is_sold, x, y, 100 * beat / 59)
 
   var dashes = List<Html>()
-  if note.beats > 1 {
-    spacing = F64(slot.width - beat) / F64(note.beats - 1)
+  if beats > 1 {
+    spacing = F64(slot.width - beat) / F64(beats - 1)
     (dash, gap) = ((0.55 * spacing).to_fixed(4), (0.45 * spacing).to_fixed(4))
     color = if is_sold { "#f3e9cf" } else { "#1c1510" }
     dashes.push("""
@@ -69,7 +81,8 @@ fn draw_note(note: Note, is_sold: Bool, lots: Lots, slot: Slot) -> Html {
       """)
   }
 
-  "{piece}{dashes}{draw_name(lots[note.lot], is_sold, x, slot)}"
+  drawing: Html = "{piece}{dashes}{draw_name(lots[lot], is_sold, x, slot)}"
+  timed(if is_sold { "hole" } else { "note" }, stroke.start, stroke.length, drawing)
 }
 
 fn widest(lines: [Text]) -> F64 {
@@ -104,28 +117,26 @@ fn draw_name(name: Str, is_sold: Bool, x: Int, slot: Slot) -> List<Html> {
 }
 
 fn draw_cue(cue: Cue, lots: Lots, slot: Slot) -> Html {
-  // A note or a hole is drawn once, as its own lot on its own rail. Only a hole is a pale patch.
-  claim silhouettes.draw.calls.size == if cue.event is :note(_) | :hole(_) { 1 } else { 0 }
-  claim before silhouettes.draw(lot, list, is_sold, _, y, _) {
-    cue.event is :note(note) | :hole(note)
-      and lot == note.lot
+  // Each lot of a step is drawn, and nothing else is.
+  claim draw_note.calls.size == if cue.event is :step(step, _) { step.lots().size } else { 0 }
+  claim before draw_note(stroke, lot, beats, list, _) {
+    cue.stroke() == stroke
+      and stroke.step.lots().has(lot)
+      and beats == stroke.step.beats()
       and list == lots
-      and y == rail_height(note.lot, lots)
-      and is_sold == (cue.event is :hole(_))
   }
 
-  match cue.event {
-    :heading(heading) => draw_heading(heading)
-    :note(note) => timed("note", cue, draw_note(note, false, lots, slot))
-    :hole(note) => timed("hole", cue, draw_note(note, true, lots, slot))
-    :breath => "<text class=\"comma\" x=\"{slot.left + slot.width / 2}\" y=\"226\">,</text>"
-    :gavel(_, _) | :card(_) | :key | :end => panic("that has a frame to itself")
+  if cue.event is :heading(heading) { return draw_heading(heading) }
+  stroke = cue.stroke() else panic("that has a frame to itself")
+  match stroke.step {
+    :play(chord) => "{chord.lots.map(lot => draw_note(stroke, lot, chord.beats, lots, slot))}"
+    :breathe => "<text class=\"comma\" x=\"{slot.left + slot.width / 2}\" y=\"226\">,</text>"
   }
 }
 
 // Marks a drawing with the samples of the WAV that it stands for.
-pub fn timed(kind: Str, cue: Cue, drawing: Html) -> Html {
-  "<g class=\"{kind}\" data-start=\"{cue.start}\" data-length=\"{cue.length}\">{drawing}</g>\n"
+pub fn timed(kind: Str, start: Samples, length: Samples, drawing: Html) -> Html {
+  "<g class=\"{kind}\" data-start=\"{start}\" data-length=\"{length}\">{drawing}</g>\n"
 }
 
 pub fn draw(cues: [Cue], lots: Lots) -> Html {
