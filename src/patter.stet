@@ -42,6 +42,7 @@ const keywords: List<Text> = ["lots", "going", "once", "twice", "sold", "gone", 
 const honorifics: List<Text> = ["mr", "mrs", "ms", "dr", "rev", "st"]
 const around_a_name = ascii_set(", ")
 const lots_come_first = "he has to list the lots first, as in: Lots: wardrobe, bed, clock"
+const and_joins_lots = "\"and\" has to join two lots"
 
 pub fn parse(text: Str) -> Script uses nothing {
   var lots: Lots? = none, calls = List<Said>()
@@ -181,13 +182,28 @@ fn Line.read_row(edit self, lots: Lots) -> List<Step> {
     } else if @peek() is some(next) and is_dash(next) {
       fail @mistake("a dash has to follow the note that it holds")
     } else {
-      lot = @read_lot(lots)
-      dashes = @scanner.eat_chars_while(c => c.is_space() or is_dash(c)).char_list().count(is_dash)
-      steps.push(:play(Chord { lots: [lot], beats: 1 + dashes }))
+      steps.push(:play(@read_chord(lots)))
     }
   }
 
   steps
+}
+
+// Reads lots with "and" between them, and the dashes that hold them all.
+fn Line.read_chord(edit self, lots: Lots) -> Chord {
+  if @peek_word() == "and" { fail @mistake(and_joins_lots) }
+  var struck: ChordLots = [@read_lot(lots)]
+  while @eat_word(["and"]) {
+    next = @peek_word()
+    if next is "" | "and" or keywords.has(next) { fail @mistake(and_joins_lots) }
+    lot = @read_lot(lots)
+    if struck.has(lot) { fail @mistake("the {lots[lot]} is in that chord twice") }
+    if struck.size == max_chord { fail @mistake("a chord has at most four lots") }
+    struck.push(lot)
+  }
+
+  dashes = @scanner.eat_chars_while(c => c.is_space() or is_dash(c)).char_list().count(is_dash)
+  Chord { lots: struck, beats: 1 + dashes }
 }
 
 // Reads what follows "Sold", as in "Sold, the lamp, to Mrs. Pike!". All of it is optional.

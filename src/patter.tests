@@ -20,6 +20,45 @@ test "a row has notes, dashes to hold and commas to breathe" {
     == [:row([play(2)]), :row([play(1)]), :row([:breathe, play(1)])]
 }
 
+fn chord(lots: ChordLots, beats: Beats = 1) -> Step { :play(Chord { lots, beats }) }
+
+test "lots with 'and' between them are a chord, and its dashes hold them all" {
+  expect calls("lamp AND wardrobe and bed - - bed and lamp lamp")
+    == [:row([chord([2, 0, 1], 3), chord([1, 2]), play(2)])]
+}
+
+test "'and' needs a lot on each side" {
+  row = each(
+    "bed - and lamp",
+    "bed and",
+    "and bed",
+    "bed, and lamp",
+    "bed and, lamp",
+    "bed and - lamp",
+    "bed and and lamp",
+    "bed and\nlamp",
+    "bed and. lamp",
+    "bed and # lamp",
+    "bed and going",
+    "bed and sold",
+    "bed and key",
+    "bed and \"lamp\"",
+    "bed. Going and lamp",
+  )
+  expect complaint("Lots: bed, lamp\n{row}") == "2: \"and\" has to join two lots"
+}
+
+test "a chord has up to four different lots, and a sale has only one" {
+  lots = "Lots: bed, clock, chair, lamp, hat_stand\n"
+  four = "bed and clock and chair and lamp"
+  expect complaint("{lots}{four}") == "none"
+  expect complaint("{lots}{four} and hat_stand") == "2: a chord has at most four lots"
+  expect complaint("{lots}bed and lamp and BED") == "2: the bed is in that chord twice"
+  expect complaint("{lots}bed and sofa") == "2: there's no sofa among the lots"
+  expect complaint("{lots}Sold, the bed and lamp!")
+    == "2: a sale has to end its sentence, as in: Sold, the lamp!"
+}
+
 test "commas in the rest of his patter aren't breaths" {
   expect calls("lamp going once, going twice, sold! Key, bed")
     == [:row([play(2)]), :going, :going, :sold(none, ""), :key, :row([play(1)])]
@@ -81,7 +120,7 @@ test "there can be as many lots as the piano has notes" {
 
 const fragments: List<Text> = [
   "bed", "lamp", " ", " ", "\n", ",", "-", ".", "\"", "#", ":", "é", "*", " going ", " sold ",
-  " to ", " the ", " key ", " Mr",
+  " to ", " the ", " key ", " Mr", " and ",
 ]
 
 test "any jumble of patter is read or refused" (picks: List<u8>, noise: Text) {
@@ -91,7 +130,8 @@ test "any jumble of patter is read or refused" (picks: List<u8>, noise: Text) {
 }
 
 type Holds = Int where 0 <= it <= 20
-type Sound = note(lot: u8, holds: Holds) | breath
+type Others = List<u8> where it.size <= 3
+type Sound = note(lot: u8, others: Others, holds: Holds) | breath
 
 // Part of what's on a card: patter that would mean something outside it, or a quote.
 type Scrap = patter(u8) | straight | opening | closing
@@ -153,9 +193,11 @@ fn written(sentence: Sentence, lots: Int) -> (Text, Call) {
     :tune(first, rest) => {
       var words = List<Text>(), steps = List<Step>()
       for sound in [first] + rest {
-        if sound is :note(lot, holds) {
-          words.push("Crate{Int(lot) % lots}{" -".repeat(holds)}")
-          steps.push(play(Int(lot) % lots, 1 + holds))
+        if sound is :note(pick, others, holds) {
+          var struck: List<Lot> = [Int(pick) % lots]
+          for other in others { struck.push_unique(Int(other) % lots) }
+          words.push("{struck.map(lot => "Crate{lot}").join(" and ")}{" -".repeat(holds)}")
+          steps.push(chord(struck, 1 + holds))
         } else {
           words.push(",")
           steps.push(:breathe)

@@ -74,15 +74,15 @@ fn Piano.speed(self, at: Int) -> F64 {
 }
 
 // Plays a lot's note at sample `start` of the sale. The damper has stopped it within `length`
-// samples, so that it can't spill into a hole.
-pub fn Piano.play(self, lot: Lot, start: Int, length: Size) -> List<F64> {
+// samples, so that it can't spill into a hole. A lone note of the tune has a `force` of 1.
+pub fn Piano.play(self, lot: Lot, start: Int, length: Size, force: F64 = 1.0) -> List<F64> {
   claim result.size <= length
 
   strings = @tones[lot]
   size = min(length, signal.samples(sustain))
   damping = min(signal.samples(0.05), size / 3)
   var rng = random.stream(@seed, start)
-  touch = 0.85 + 0.3 * rng.float()
+  touch = force * (0.85 + 0.3 * rng.float())
 
   var sound = List.filled(size, 0.0), index = 0, fraction = 0.0, speed = 1.0
   for at, edit level in sound {

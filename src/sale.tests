@@ -60,6 +60,12 @@ test "a bare Sold works back through the row, and then falls on the empty room" 
     == "chair:14700 lamp:14700 bed:14700 SOLD:bed SOLD:lamp SOLD:chair SOLD KEY"
 }
 
+test "a sale takes its lot out of a chord, and a bare Sold goes by the order it's written in" {
+  expect heard("chair lamp and bed -. Sold. Going. Sold. Going")
+    == "chair:14700 lamp+bed:29400 SOLD:bed chair:13230 lamp+(bed):26460 SOLD:lamp "
+      + "chair:12027 (lamp)+(bed):24054"
+}
+
 test "he can't say what makes no sense" {
   expect refusal("Going") == (2, Refusal.no_row.message)
   expect refusal("Sold bed\nSold bed") == (3, Refusal.already_sold.message)

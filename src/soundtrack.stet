@@ -1,6 +1,7 @@
 // Performs a sale's cues, one after another, as a WAV.
 import random
 import ./effects
+import ./patter { Step }
 import ./piano { Piano }
 import ./room { Room }
 import ./sale { Cue, Sale, Stroke }
@@ -21,12 +22,17 @@ fn notes_of(stroke: Stroke) -> List<Lot> {
   stroke.step.lots().filter(lot => not stroke.holes.has(lot)).sorted()
 }
 
+// Different pitches add up in power, so a whole chord is about as loud as one note. This goes by
+// the chord as it's written, so a sale leaves its other notes as they were.
+fn force_of(step: Step) -> F64 { 1.0 / F64(step.lots().size).sqrt() }
+
 fn strike(stroke: Stroke, piano: Piano) -> List<F64> {
   // The piano plays each note's own lot, once and for the whole stroke, and nothing else.
-  claim before Piano.play(_, lot, start, length) {
+  claim before Piano.play(_, lot, start, length, force) {
     notes_of(stroke).get(Piano.play.calls.size) == lot
       and start == stroke.start
       and length == stroke.length
+      and identical(force, force_of(stroke.step))
   }
 
   claim Piano.play.calls.size == notes_of(stroke).size
@@ -37,7 +43,7 @@ fn strike(stroke: Stroke, piano: Piano) -> List<F64> {
   for done, lot in notes_of(stroke) {
     invariant Piano.play.calls.size == done
 
-    signal.mix_in(edit sound, piano.play(lot, stroke.start, stroke.length))
+    signal.mix_in(edit sound, piano.play(lot, stroke.start, stroke.length, force_of(stroke.step)))
   }
 
   sound

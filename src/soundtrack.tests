@@ -110,6 +110,17 @@ test "each gavel rings on for longer than the last" {
   for i in 1..5 { expect tails[i] > 1.2 * tails[i - 1] }
 }
 
+fn lay(edit track: [F64], stroke: Stroke, piano: Piano) {
+  :play(chord) = stroke.step else return
+  for lot in 0..52 {
+    if not chord.lots.has(lot) or stroke.holes.has(lot) { continue }
+    force = 1.0 / F64(chord.lots.size).sqrt()
+    for at, level in piano.play(lot, stroke.start, stroke.length, force) {
+      track[stroke.start + at] += level
+    }
+  }
+}
+
 // A plain model: lays every sound on one long track, and then plays that in the room.
 fn mix(sale: Sale, seed: u64) -> List<F64> {
   piano = Piano(sale.lots.size, seed)
@@ -118,7 +129,7 @@ fn mix(sale: Sale, seed: u64) -> List<F64> {
   var gone_from = Map.of_pairs([(0, 0)]), gone = 0
   for cue in sale.cues {
     var rng = random.stream(seed, cue.start), sound = List<F64>()
-    if lone_note(cue) is some(note) { sound = piano.play(note.lot, cue.start, cue.length) }
+    if cue.stroke() is some(stroke) { lay(edit track, stroke, piano) }
     if cue.event is :key { sound = effects.door_key(edit rng) }
     if cue.event is :gavel(lot, _) {
       sound = effects.gavel(edit rng)
@@ -146,7 +157,9 @@ fn mix(sale: Sale, seed: u64) -> List<F64> {
 test "every sound of a long sale is in the WAV, and each gavel lands in an emptier room" {
   set_time_limit(120s)
   names = crates(52)
-  sales = names.map(name => "{name} crate0 crate51. Sold {name}.").join(" ")
+  sales = names
+    .map(name => "{name} crate0 crate51 crate30 and crate7 and crate20. Sold {name}.")
+    .join(" ")
   sale =
     sale_of("Lots: {names.join(" ")}. crate9 -,{" going".repeat(291)}. {sales} Going. Sold. Key")
   (levels, expected) = (record(sale, 5), mix(sale, 5))
@@ -173,4 +186,36 @@ test "the echo doesn't fill in a hole, even in a nearly empty room" {
   [.., note, hole, _] = sale.cues else panic("the row ends the sale")
   expect is_lone_hole(hole)
   expect loudness(during(levels, hole)) < 0.6 * loudness(during(levels, note))
+}
+
+// What the piano plays for the last step of a sale, before the room has it.
+fn last_sound(sale: Sale) -> List<F64> {
+  cue = sale.cues.last_where(cue => cue.event is :step(_, _)) else panic("there are steps")
+  sound_of(cue, Piano(sale.lots.size, 1), 1)
+}
+
+test "a chord of any size is about as loud as one of its notes" {
+  lots = each("0 1", "0 7", "0 2 4", "0 1 2 3", "0 2 4 7", "3 7 10 13").words()
+  list = "Lots: {crates(14).join(" ")}.\n"
+  names = lots.map(lot => "crate{lot}")
+  alone = names.map(name => loudness(last_sound(sale_of("{list}{name}"))))
+  together = loudness(last_sound(sale_of("{list}{names.join(" and ")}")))
+  expect 0.85 < together / (alone.sum() / F64(alone.size)) < 1.2
+}
+
+test "a chord sounds the same in any order" {
+  expect record(sale_of("{five_lots}bed and clock and lamp and chair -"))
+    == record(sale_of("{five_lots}lamp and chair and clock and bed -"))
+}
+
+test "a sale takes just its own note out of a chord, and the rest are as long and as hard" {
+  // The cards take the place of his remarks, so that the chord comes at the same time in each.
+  after = ". \"Oh.\" bed and clock and lamp -"
+  full = last_sound(sale_of("{five_lots}Sold chair. \"Oh.\" Sold wardrobe{after}"))
+  thinned = last_sound(sale_of("{five_lots}Sold chair. \"Oh.\" Sold lamp{after}"))
+  lamp = last_sound(sale_of("{five_lots}Sold bed. \"Oh.\" Sold clock{after}"))
+  expect [thinned.size, lamp.size] == [full.size, full.size]
+  for at, level in full { expect level.is_near(thinned[at] + lamp[at], 1e-9) }
+  expect five_pitches.find_max_by(hertz => strength(lamp, hertz)) == 4
+  expect strength(thinned, five_pitches[4]) < 0.1 * strength(full, five_pitches[4])
 }
