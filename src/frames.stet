@@ -1,8 +1,12 @@
 // Cuts a sale's cues into frames of film.
-import ./sale { Cue }
+import ./bays { Bay }
+import ./sale { Cue, Heading }
 
-// A frame shows the cues from `first` up to `end`. They're a stretch of tune, or else just one cue.
-pub data Frame { first: Size, end: Size }
+// A shot shows the cues from `first` up to `end`. They're a stretch of tune, or else just one cue.
+pub data Shot { first: Size, end: Size }
+
+// A shot is one frame, unless it's a row that needs bays. That runs on for as many as it fills.
+pub type Frame = whole(Shot) | beats(heading: Heading?, List<Bay>)
 
 // A frame has more only if they're all one note's.
 pub const max_beats = 8
@@ -48,16 +52,28 @@ fn first_share(lengths: [Int]) -> Size {
   panic("a share is never more than the whole phrase")
 }
 
-// How many of these cues the next frame shows. A heading shares the frame of the notes after it.
-fn frame_size(cues: [Cue]) -> Size {
+// How many cues there are in the row that this heading begins.
+fn row_size(cues: [Cue]) -> Size {
+  require not cues.is_empty()
+  claim 1 <= result <= cues.size and every i in 1..result { is_tune(cues[i]) }
+
+  1 + (cues[1..].find_where(cue => cue.event is not :step(_, _)) else cues.size - 1)
+}
+
+// How many of these cues the next shot shows. A heading shares the frame of the notes after it.
+fn shot_size(cues: [Cue]) -> Size {
   require not cues.is_empty()
   claim 1 <= result <= cues.size and is_one_picture(cues[..result])
 
-  if cues[0].event is :heading(_) { return 1 + first_share(phrase(cues[1..])) }
+  if cues[0].event is :heading(_) {
+    row = cues[..row_size(cues)]
+    return if bays.are_needed(row) { row.size } else { 1 + first_share(phrase(cues[1..])) }
+  }
+
   if beats(cues[0]) is none { 1 } else { first_share(phrase(cues)) }
 }
 
-spec fn end_of(frames: [Frame]) -> Int { frames.last()?.end else 0 }
+spec fn end_of(shots: [Shot]) -> Int { shots.last()?.end else 0 }
 
 spec fn is_tune(cue: Cue) -> Bool { cue.event is :step(_, _) }
 
@@ -65,24 +81,37 @@ spec fn is_one_picture(cues: [Cue]) -> Bool {
   cues.size == 1 or every at, cue in cues { is_tune(cue) or (at == 0 and cue.event is :heading(_)) }
 }
 
-pub fn cut(cues: [Cue]) -> List<Frame> {
-  // Each cue is in exactly one frame, in order, and no frame is empty.
+pub fn cut(cues: [Cue]) -> List<Shot> {
+  // Each cue is in exactly one shot, in order, and no shot is empty.
   claim every i in 0..result.size {
     result[i].first == end_of(result[..i]) and result[i].first < result[i].end
   }
 
   claim end_of(result) == cues.size
 
-  // Only a tune shares a frame. The picture of a gavel, a card or the key would hide anything else.
-  claim every frame in result {
-    frame.end <= cues.size and is_one_picture(cues[frame.first..frame.end])
+  // Only a tune shares a shot. The picture of a gavel, a card or the key would hide anything else.
+  claim every shot in result {
+    shot.end <= cues.size and is_one_picture(cues[shot.first..shot.end])
   }
 
-  var frames = List<Frame>(), first = 0
+  var shots = List<Shot>(), first = 0
   while first < cues.size {
-    end = first + frame_size(cues[first..])
-    frames.push(Frame { first, end })
+    end = first + shot_size(cues[first..])
+    shots.push(Shot { first, end })
     first = end
+  }
+
+  shots
+}
+
+pub fn of(shot: Shot, cues: [Cue]) -> List<Frame> {
+  row = cues[shot.first..shot.end]
+  :heading(heading) = row[0].event else return [:whole(shot)]
+  if not bays.are_needed(row) { return [:whole(shot)] }
+
+  var frames = List<Frame>()
+  for shown in take bays.share(bays.of(row)) {
+    frames.push(:beats(if frames.is_empty() { heading } else { none }, shown))
   }
 
   frames

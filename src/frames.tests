@@ -3,9 +3,9 @@ import ./patter
 // The beats in each frame between the list of lots and the end.
 fn beats_in_frames(text: Str) -> List<Int> {
   cues = sale.conduct(patter.parse("Lots: bed.\n{text}")).cues
-  frames = cut(cues)
-  expect frames.flat_map(frame => cues[frame.first..frame.end].list()) == cues
-  frames[1..frames.size - 1].map(frame => cues[frame.first..frame.end].filter_map(beats).sum())
+  shots = cut(cues)
+  expect shots.flat_map(shot => cues[shot.first..shot.end].list()) == cues
+  shots[1..shots.size - 1].map(shot => cues[shot.first..shot.end].filter_map(beats).sum())
 }
 
 test "a phrase is shared evenly among its frames" {

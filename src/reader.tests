@@ -27,6 +27,12 @@ pub fn Area.touches(self, other: Area) -> Bool {
 // A line of the script's own words, and the room that it takes up in the frame.
 pub data Span { words: Text, size: F64, left: F64, right: F64, top: F64, bottom: F64 }
 
+// One beat of a row that has chords, between its two posts.
+pub data Bay { left: Int, right: Int, start: Int, length: Int }
+
+// A dash in a bay. It holds whatever was on the same rail in the bay before.
+pub data Hold { rail: Int, is_pale: Bool, start: Int, length: Int }
+
 pub data Picture {
   place: (Int, Int),       // The frame's top and left, on the page.
   start: Int,              // The sample that the reader has counted to.
@@ -34,8 +40,10 @@ pub data Picture {
   scene: Text = "",        // This is "gavel", "card", "key" or "end", unless it's a tune.
   words: List<Text> = [],  // A tune's heading, or a scene's lines.
   marks: List<Mark> = [],
-  columns: List<Int> = [],  // Where each mark is, across the frame.
+  columns: List<Int> = [],  // Where each mark or bay's dash is, across the frame.
   pieces: List<Piece> = [],
+  bays: List<Bay> = [],
+  holds: List<Hold> = [],
   rails: List<Int> = [],  // Their heights.
   rings: Int = 0,
   spans: List<Span> = [],
@@ -113,9 +121,59 @@ fn Reader.set_tempo(edit self, per_minute: Int) { @beat = 60 * 44_100 / per_minu
 
 fn Reader.count(edit self, edit picture: Picture, name: Str, is_pale: Bool, x: Int) {
   beats = 1 + replace(edit @dashes, 0)
-  picture.marks.push(Mark { name, is_pale, start: @clock, beats, length: beats * @beat })
   picture.columns.push(x)
-  @clock += beats * @beat
+  if picture.bays.last() is some(bay) {
+    expect bay.left + 20 < x < bay.right - 20
+    picture.marks.push(Mark { name, is_pale, start: bay.start, length: bay.length })
+  } else {
+    picture.marks.push(Mark { name, is_pale, start: @clock, beats, length: beats * @beat })
+    @clock += beats * @beat
+  }
+}
+
+fn Reader.enter_bay(edit self, edit picture: Picture, posts: Str) {
+  left = integer(between(posts, "M", " "))
+  right = left + integer(between(posts, "h", "V"))
+  expect (picture.bays.last()?.right else 0) < left and right < 400
+  picture.bays.push(Bay { left, right, start: @clock, length: @beat })
+  @clock += @beat
+}
+
+// A dash in a bay has a place of its own, like a piece.
+fn read_hold(tag: Str, bay: Bay) -> Hold {
+  [x, y] =
+    between(attribute(tag, "d"), "M", "h").words().map(integer) else panic("it starts nowhere")
+  expect count_dashes(tag) == 1 and attribute(tag, "stroke") is "#f3e9cf" | "#1c1510"
+  expect bay.left <= x <= bay.right - 46
+  Hold {
+    rail: y + 20,
+    is_pale: attribute(tag, "stroke") == "#f3e9cf",
+    start: bay.start,
+    length: bay.length,
+  }
+}
+
+// Adds each dash in a bay to the note or hole that it carries on, which may be frames earlier.
+fn follow_holds(edit pictures: [Picture]) {
+  var ending = Map<(Int, Int), (Int, Int)>()  // Finds a mark by its rail and the time it ends.
+  for at in 0..pictures.size {
+    var pieces = 0
+    for index, mark in pictures[at].marks {
+      if mark.name == "," { continue }
+      ending[(pictures[at].pieces[pieces].y, mark.start + mark.length)] = (at, index)
+      pieces += 1
+    }
+
+    for hold in copy pictures[at].holds {
+      (frame, index) =
+        ending.swap_remove((hold.rail, hold.start)) else panic("a dash holds nothing")
+      edit mark = pictures[frame].marks[index]
+      expect mark.is_pale == hold.is_pale
+      mark.beats += 1
+      mark.length += hold.length
+      ending[(hold.rail, hold.start + hold.length)] = (frame, index)
+    }
+  }
 }
 
 // Takes in the latest line as the name of this piece, or else as more of its name.
@@ -156,6 +214,12 @@ fn Reader.look(edit self, tag: Str, edit picture: Picture) {
     scale = numbers(between(tag, "scale(", ")"))[0]
     expect 0.3 < scale < 1.1
     picture.pieces.push(Piece { shape: shape[1..], is_pale: look == "patch", x, y, scale })
+  } else if class == "bay" {
+    @enter_bay(edit picture, attribute(tag, "d"))
+  } else if tag.contains("stroke-dasharray") and picture.bays.last() is some(bay) {
+    hold = read_hold(tag, bay)
+    picture.holds.push(hold)
+    picture.columns.push(integer(between(tag, "M", " ")) + 23)
   } else if tag.contains("stroke-dasharray") {
     piece = picture.pieces.last() else panic("the dashes follow nothing")
     expect attribute(tag, "stroke") == if piece.is_pale { "#f3e9cf" } else { "#1c1510" }
@@ -200,5 +264,6 @@ pub fn read(svg: Str) -> List<Picture> {
     }
   }
 
+  follow_holds(edit pictures)
   pictures
 }

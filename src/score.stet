@@ -1,7 +1,7 @@
 // Draws a sale as a length of film, cut into strips and laid out like lines of music.
 import markup
 import random { Rng }
-import ./frames { Frame }
+import ./frames { Frame, Shot }
 import ./sale { Cue, Sale, Samples }
 import ./scenes
 import ./silhouettes
@@ -25,10 +25,10 @@ fn timecode(at: Samples) -> Text {
   "{tenths / 600}:{(tenths / 10 % 60).zero_pad(2)}.{tenths % 10}"
 }
 
-fn draw_picture(sale: Sale, frame: Frame) -> Html {
-  cue = sale.cues[frame.first]
+fn draw_shot(sale: Sale, shot: Shot) -> Html {
+  cue = sale.cues[shot.first]
   match cue.event {
-    :heading(_) | :step(_, _) => stave.draw(sale.cues[frame.first..frame.end], sale.lots)
+    :heading(_) | :step(_, _) => stave.draw(sale.cues[shot.first..shot.end], sale.lots)
     :gavel(lot, buyer) =>
       stave.timed("gavel", cue.start, cue.length, scenes.gavel(sale, cue, lot, buyer))
     :card(words) => stave.timed("card", cue.start, cue.length, scenes.card(words))
@@ -38,10 +38,15 @@ fn draw_picture(sale: Sale, frame: Frame) -> Html {
 }
 
 fn draw_frame(sale: Sale, frame: Frame, column: Int, edit rng: Rng) -> Html {
+  (start, picture) = match frame {
+    :whole(shot) => (sale.cues[shot.first].start, draw_shot(sale, shot))
+    :beats(heading, bays) => (bays[0].start, stave.draw_bays(heading, bays, sale.lots))
+  }
+
   """
     <g transform="translate({column * frame_pitch + 8} 40)">
-    <g clip-path="url(#gate)">{wear.age_frame(draw_picture(sale, frame), edit rng)}</g>
-    <text class="edge" x="10" y="317">{timecode(sale.cues[frame.first].start)}</text>
+    <g clip-path="url(#gate)">{wear.age_frame(picture, edit rng)}</g>
+    <text class="edge" x="10" y="317">{timecode(start)}</text>
     </g>
 
     """
@@ -73,12 +78,22 @@ fn draw_top(sale: Sale, height: Int) -> Html {
 // Passes the SVG to `add` a strip at a time.
 pub fn write<E>(sale: Sale, seed: u64, add: fn([u8]) fails E) uses nothing {
   var rng = random.new(seed)
-  all_frames = frames.cut(sale.cues)
-  strips = all_frames.size.ceil_div(frames_per_strip)
+  shots = frames.cut(sale.cues)
+  strips = shots.sum(shot => frames.of(shot, sale.cues).size).ceil_div(frames_per_strip)
   add(draw_top(sale, title_height + strips * strip_pitch + margin).xml())
-  for number in 0..strips {
-    add(draw_strip(sale, all_frames.chunk_up_to(number, frames_per_strip), number, edit rng).xml())
+
+  // The frames are cut again as they're drawn, since all of a long sale's bays would fill memory.
+  var strip = List<Frame>(), number = 0
+  for shot in shots {
+    for frame in take frames.of(shot, sale.cues) {
+      strip.push(frame)
+      if strip.size < frames_per_strip { continue }
+      add(draw_strip(sale, strip, number, edit rng).xml())
+      strip.clear()
+      number += 1
+    }
   }
 
+  if not strip.is_empty() { add(draw_strip(sale, strip, number, edit rng).xml()) }
   add("</svg>\n")
 }

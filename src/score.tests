@@ -134,6 +134,12 @@ fn check_reading(text: Str) {
   expect pictures.flat_map(picture => picture.marks) == marks_heard(sale)
   expect pictures.last()?.scene == "end"
 
+  // Each note and hole is marked with the time that the reader arrives at.
+  expect drawn_notes(svg).map(drawn => (drawn.start, drawn.length))
+    == marks_heard(sale)
+      .filter(mark => mark.name != ",")
+      .map(mark => ("{mark.start}", "{mark.length}"))
+
   // The frames run from left to right and then down, and so do the marks in them.
   [page_right, page_bottom] = between(svg, "viewBox=\"0 0 ", "\"")
       .words()
@@ -148,6 +154,13 @@ fn check_reading(text: Str) {
     expect picture.place.0 + 300 < page_bottom and picture.place.1 + 400 < page_right
     expect is_rising([0] + picture.columns + [400])
     expect tenths_in(picture.edge) == picture.start / 4410
+
+    // In bays, each piece and dash has a place to itself, and the pieces are clear of the lintel.
+    if not picture.bays.is_empty() {
+      for i in 1..picture.columns.size { expect picture.columns[i] - picture.columns[i - 1] >= 46 }
+      expect picture.pieces.all(piece => 56.0 * piece.scale < 46.0 and piece.area().top > 60.0)
+      continue
+    }
 
     // Every beat of a frame has the same room, to within rounding, and it's enough for a piece.
     gaps = List.filled_by(
@@ -173,7 +186,17 @@ fn check_reading(text: Str) {
 fn crates(count: Int) -> List<Text> { List.filled_by(count, lot => "crate{lot}") }
 
 type Holds = Int where 0 <= it <= 20
-type Word = play(lot: u8, holds: Holds) | breathe | new_row | going | sold(lot: u8) | card | key
+type Others = List<u8> where it.size <= 3
+
+type Word =
+  | play(lot: u8, holds: Holds)
+  | chord(lot: u8, others: Others, holds: Holds)
+  | breathe
+  | new_row
+  | going
+  | sold(lot: u8)
+  | card
+  | key
 
 // So few words can't reach the limits on "Going" or on a sale's length, which would be refused.
 type Words = List<Word> where it.size <= 64
@@ -185,6 +208,10 @@ fn script_of(lots: LotCount, said: [Word]) -> Text {
   for word in said {
     match word {
       :play(lot, holds) => text += " {names[Int(lot) % lots]}{"-".repeat(holds)}"
+      :chord(lot, others, holds) => {
+        struck = Set.of(([lot] + others).map(pick => names[Int(pick) % lots]))
+        text += " {struck.keys().join(" and ")}{"-".repeat(holds)}"
+      }
       :breathe => text += " ,"
       :new_row => text += "\n"
       :going => text += " Going."
@@ -199,6 +226,19 @@ fn script_of(lots: LotCount, said: [Word]) -> Text {
 
 test "a reader of any score expects what's heard" (lots: LotCount, said: Words) {
   check_reading(script_of(lots, said))
+  check_lettering(script_of(lots, said))
+}
+
+test "a reader of any score without chords expects what's heard" (lots: LotCount, said: Words) {
+  check_reading(script_of(lots, said.filter(word => word is not :chord(_, _, _))))
+}
+
+test "a chord that's held past a frame's edge carries on as dashes, and isn't drawn again" {
+  text = "Lots: bed, clock, chair, lamp. Sold clock. lamp and bed and clock and chair - - - - bed"
+  check_reading(text)
+  pictures = reader.read(svg_of(sale_of(text))).filter(picture => not picture.bays.is_empty())
+  expect pictures.map(picture => (picture.pieces.size, picture.holds.size))
+    == [(4, 4), (0, 8), (1, 4)]
 }
 
 test "a reader can follow a list of any length, before and after it's sold" {
@@ -213,6 +253,7 @@ test "a reader can follow the fastest row, a very long rest and a sale of over a
       "Lots: bed, lamp. lamp - , bed. Sold.{" Going.".repeat(291)}",
       "Lots: bed, lamp. Sold bed. lamp bed{"-".repeat(100)} lamp{"-".repeat(100)}",
       "Lots: bed. {"bed------- ".repeat(1400)}",
+      "Lots: bed, lamp. lamp and bed - , bed. Sold.{" Going.".repeat(291)}",
     )
   )
 }

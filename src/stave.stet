@@ -1,6 +1,7 @@
 // Draws a stretch of tune on the saleroom's wall. Time runs to the right, each lot stands on a rail
 // at its own height, and his words run along the floor.
 import markup
+import ./bays { Bay }
 import ./frames
 import ./furniture
 import ./lettering
@@ -50,8 +51,22 @@ fn draw_tempo(goings: sale.Goings) -> Html {
   "<text class=\"tempo\" x=\"378\" y=\"32\">{sale.beats_per_minute(goings)} to the minute</text>"
 }
 
-// The part of the wall that a cue has to itself.
+// The part of the wall that a note or a breath has to itself.
 data Slot { left: Int, width: Int }
+
+// The dashes that hold a note or a hole whose rail is at `y`.
+fn draw_dashes(count: Int, is_sold: Bool, y: Int, slot: Slot) -> Html {
+  spacing = F64(slot.width) / F64(count)
+  (dash, gap) = ((0.55 * spacing).to_fixed(4), (0.45 * spacing).to_fixed(4))
+  color = if is_sold { "#f3e9cf" } else { "#1c1510" }
+  """
+    <path d="M{slot.left} {y - 20}h{slot.width}" stroke="{color}" stroke-width="6" stroke-dasharray="{dash} {gap}" stroke-dashoffset="{(-0.2 * spacing).to_fixed(4)}"/>
+    """
+}
+
+fn draw_breath(slot: Slot) -> Html {
+  "<text class=\"comma\" x=\"{slot.left + slot.width / 2}\" y=\"226\">,</text>"
+}
 
 // Draws one of a stroke's lots, with its name and a dash for each of the slot's other beats.
 fn draw_note(stroke: Stroke, lot: Lot, beats: Beats, lots: Lots, slot: Slot) -> Html {
@@ -73,12 +88,8 @@ fn draw_note(stroke: Stroke, lot: Lot, beats: Beats, lots: Lots, slot: Slot) -> 
 
   var dashes = List<Html>()
   if beats > 1 {
-    spacing = F64(slot.width - beat) / F64(beats - 1)
-    (dash, gap) = ((0.55 * spacing).to_fixed(4), (0.45 * spacing).to_fixed(4))
-    color = if is_sold { "#f3e9cf" } else { "#1c1510" }
-    dashes.push("""
-      <path d="M{slot.left + beat} {y - 20}h{slot.width - beat}" stroke="{color}" stroke-width="6" stroke-dasharray="{dash} {gap}" stroke-dashoffset="{(-0.2 * spacing).to_fixed(4)}"/>
-      """)
+    after = Slot { left: slot.left + beat, width: slot.width - beat }
+    dashes.push(draw_dashes(beats - 1, is_sold, y, after))
   }
 
   drawing: Html = "{piece}{dashes}{draw_name(lots[lot], is_sold, x, slot)}"
@@ -128,9 +139,10 @@ fn draw_cue(cue: Cue, lots: Lots, slot: Slot) -> Html {
 
   if cue.event is :heading(heading) { return draw_heading(heading) }
   stroke = cue.stroke() else panic("that has a frame to itself")
-  match stroke.step {
-    :play(chord) => "{chord.lots.map(lot => draw_note(stroke, lot, chord.beats, lots, slot))}"
-    :breathe => "<text class=\"comma\" x=\"{slot.left + slot.width / 2}\" y=\"226\">,</text>"
+  match stroke.step.lots() {
+    [] => draw_breath(slot)
+    [lot] => draw_note(stroke, lot, stroke.step.beats(), lots, slot)
+    else => panic("a chord needs a bay")
   }
 }
 
@@ -153,6 +165,61 @@ pub fn draw(cues: [Cue], lots: Lots) -> Html {
       left: margin + left,
       width: tune_width * done / spaces - left,
     }))
+  }
+
+  "<use href=\"#room\"/>{rails(lots)}\n{drawings}"
+}
+
+const place_width = tune_width / bays.max_places
+
+// Draws what a stroke has in the bay that starts at sample `now`: its lots from low to high if it's
+// struck then, or else their dashes.
+fn draw_stroke(stroke: Stroke, now: Samples, lots: Lots, left: Int) -> List<Html> {
+  // Each of its lots is drawn on the beat that it's struck, and on no other.
+  spec chord = stroke.step.lots().sorted()
+  claim draw_note.calls.size == if now == stroke.start { chord.size } else { 0 }
+  claim before draw_note(drawn, lot, _, list, _) {
+    drawn == stroke and chord.get(draw_note.calls.size) == lot and list == lots
+  }
+
+  if stroke.step is :breathe { return [draw_breath(Slot { left, width: place_width })] }
+  var drawings = List<Html>()
+  for place, lot in stroke.step.lots().sorted() {
+    invariant draw_note.calls.size == if now == stroke.start { place } else { 0 }
+
+    slot = Slot { left: left + place * place_width, width: place_width }
+    drawings.push(
+      if now == stroke.start {
+        draw_note(stroke, lot, 1, lots, slot)
+      } else {
+        draw_dashes(1, stroke.holes.has(lot), rail_height(lot, lots), slot)
+      }
+    )
+  }
+
+  drawings
+}
+
+// A bay is an alcove that's open to the floor, with a lintel across all that sounds together.
+fn draw_bay(bay: Bay, lots: Lots, left: Int) -> Html {
+  width = bay.places() * place_width
+  """
+    <path class="bay" d="M{left} 250V46h{width}V250" fill="none" stroke="#54432f" stroke-width="2"/>
+    <rect x="{left - 1}" y="43" width="{width + 2}" height="5" fill="#54432f"/>
+    {draw_stroke(bay.tune, bay.start, lots, left)}
+    """
+}
+
+pub fn draw_bays(heading: Heading?, shown: [Bay], lots: Lots) -> Html {
+  // The bays stand in the middle, and as far apart as the frame's sides allow.
+  filled = shown.sum(bay => bay.places()) * place_width
+  gap = min(18, (386 - filled) / max(shown.size - 1, 1))
+
+  var drawings = List<Html>(), left = (400 - filled - gap * (shown.size - 1)) / 2
+  if heading is some(words) { drawings.push(draw_heading(words)) }
+  for bay in shown {
+    drawings.push(draw_bay(bay, lots, left))
+    left += bay.places() * place_width + gap
   }
 
   "<use href=\"#room\"/>{rails(lots)}\n{drawings}"
