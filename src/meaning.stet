@@ -39,7 +39,7 @@ pub spec fn acts_of(cues: [Cue]) -> [Act] { cues.flat_map(act_of) }
 
 pub spec fn latest_row(calls: [Said]) -> [Step] {
   last = calls.last() else return []
-  if last.call is :row(steps) { steps } else { latest_row(calls[..calls.size - 1]) }
+  if last.call is :row(steps, _) { steps } else { latest_row(calls[..calls.size - 1]) }
 }
 
 // How often he has said "Going" since the latest row.
@@ -48,7 +48,7 @@ pub spec fn goings_after(calls: [Said]) -> Int {
 
   last = calls.last() else return 0
   match last.call {
-    :row(_) => 0
+    :row(_, _) => 0
     :going => goings_after(calls[..calls.size - 1]) + 1
     else => goings_after(calls[..calls.size - 1])
   }
@@ -99,7 +99,7 @@ pub spec fn on_offer(row: [Step], acts: [Act]) -> Lot? {
 // far.
 pub spec fn effect(call: Call, row: [Step], goings: Int, acts: [Act]) -> [Act] {
   match call {
-    :row(steps) => [:row] + tune(steps, beat(0))
+    :row(steps, _) => [:row] + tune(steps, beat(0))
     :going => [:going(goings + 1)] + tune(row, beat(goings + 1))
     :sold(some(lot), buyer) => [:gavel(lot, buyer)]
     :sold(none, buyer) => [:gavel(on_offer(row, acts), buyer)]
@@ -116,7 +116,7 @@ pub spec fn makes_sense(call: Call, row: [Step], goings: Int, acts: [Act], lots:
     :sold(some(lot), _) => not is_gone(acts, lot)
     :sold(none, _) =>
       on_offer(row, acts) is not none or (count_gone(acts) >= lots and not is_house_gone(acts))
-    :row(_) | :card(_) | :key => true
+    :row(_, _) | :card(_) | :key => true
   }
 }
 

@@ -20,8 +20,10 @@ pub fn Step.lots(self) -> [Lot] {
   if self is :play(chord) { chord.lots } else { [] }
 }
 
+pub fn count_beats(steps: [Step]) -> Int { steps.sum(step => step.beats()) }
+
 pub type Call =
-  | row(List<Step>)
+  | row(tune: List<Step>, left: List<Step>)  // The left hand is empty if it isn't given one.
   | going
   | sold(lot: Lot?, buyer: Text)  // The lot is none if he doesn't name one.
   | card(Text)
@@ -38,7 +40,11 @@ pub data Script { lots: Lots, calls: List<Said> }
 pub data Mistake { line: Int, message: Text }
 
 const articles: List<Text> = ["a", "an", "the"]
-const keywords: List<Text> = ["lots", "going", "once", "twice", "sold", "gone", "to", "key"]
+
+const keywords: List<Text> = [
+  "lots", "going", "once", "twice", "sold", "gone", "to", "key", "meanwhile",
+]
+
 const honorifics: List<Text> = ["mr", "mrs", "ms", "dr", "rev", "st"]
 const around_a_name = ascii_set(", ")
 const lots_come_first = "he has to list the lots first, as in: Lots: wardrobe, bed, clock"
@@ -50,7 +56,11 @@ pub fn parse(text: Str) -> Script uses nothing {
     var line = Line { number: index + 1, scanner: scan.new(words) }
     while line.start_sentence() {
       if lots is some(names) {
-        calls.push(Said { line: line.number, call: line.read_call(names) })
+        if line.eat_word(["meanwhile"]) {
+          line.read_left_hand(names, edit calls)
+        } else {
+          calls.push(Said { line: line.number, call: line.read_call(names) })
+        }
       } else {
         lots = line.read_lots()
       }
@@ -86,6 +96,7 @@ fn Line.peek(edit self) -> Char? {
 }
 
 fn Line.eat_comma(edit self) -> Bool { @peek() == ',' and @scanner.eat(",") }
+fn Line.eat_colon(edit self) -> Bool { @peek() == ':' and @scanner.eat(":") }
 
 // Returns the next word in lower case, or "" if something else is next.
 fn Line.read_word(edit self) -> Text {
@@ -134,7 +145,7 @@ fn Line.read_lot(edit self, lots: Lots) -> Lot {
 
 fn Line.read_lots(edit self) -> Lots {
   if not @eat_word(["lots"]) { fail @mistake(lots_come_first) }
-  _ = @peek() == ':' and @scanner.eat(":")
+  _ = @eat_colon()
 
   var names = List<Text>()
   while not @is_sentence_over() {
@@ -170,13 +181,25 @@ fn Line.read_call(edit self, lots: Lots) -> Call {
     return :key
   }
 
-  :row(@read_row(lots))
+  :row(@read_row(lots), [])
+}
+
+// Reads what follows "Meanwhile", and gives it to the row that he has just said.
+fn Line.read_left_hand(edit self, lots: Lots, edit calls: List<Said>) {
+  some(Said { line, call: :row(tune, []) }) =
+    calls.pop() else fail @mistake("\"Meanwhile\" has to follow a row")
+  _ = @eat_comma() or @eat_colon()
+  left = @read_row(lots)
+  if left.is_empty() { fail @mistake("the left hand has nothing to play") }
+  if count_beats(left) > count_beats(tune) { fail @mistake("the left hand is longer than its row") }
+  calls.push(Said { line, call: :row(tune, left) })
 }
 
 // A row ends with its sentence, or where he says something that isn't part of a tune.
 fn Line.read_row(edit self, lots: Lots) -> List<Step> {
   var steps = List<Step>()
-  while not @is_sentence_over() and @peek_word() is not "going" | "sold" | "gone" | "key" {
+  while not @is_sentence_over()
+      and @peek_word() is not "going" | "sold" | "gone" | "key" | "meanwhile" {
     if @eat_comma() {
       steps.push(:breathe)
     } else if @peek() is some(next) and is_dash(next) {
@@ -208,7 +231,7 @@ fn Line.read_chord(edit self, lots: Lots) -> Chord {
 
 // Reads what follows "Sold", as in "Sold, the lamp, to Mrs. Pike!". All of it is optional.
 fn Line.read_sale(edit self, lots: Lots) -> Call {
-  _ = @eat_comma() or (@peek() == ':' and @scanner.eat(":"))
+  _ = @eat_comma() or @eat_colon()
   is_named = @eat_word(articles) or not (@is_sentence_over() or @peek_word() == "to")
   lot: Lot? = if is_named { @read_lot(lots) } else { none }
   _ = @eat_comma()

@@ -2,6 +2,8 @@ fn calls(text: Str) -> List<Call> {
   parse("Lots: wardrobe, bed, lamp.\n{text}").calls.map(said => said.call)
 }
 
+fn row(tune: List<Step>) -> Call { :row(tune, []) }
+
 fn play(lot: Lot, beats: Beats = 1) -> Step { :play(Chord { lots: [lot], beats }) }
 
 fn complaint(text: Str) -> Text {
@@ -15,16 +17,16 @@ test "the lots are listed first" {
 }
 
 test "a row has notes, dashes to hold and commas to breathe" {
-  expect calls("lamp bed - -, Wardrobe—") == [:row([play(2), play(1, 3), :breathe, play(0, 2)])]
+  expect calls("lamp bed - -, Wardrobe—") == [row([play(2), play(1, 3), :breathe, play(0, 2)])]
   expect calls("lamp. bed # lamp\n, bed")
-    == [:row([play(2)]), :row([play(1)]), :row([:breathe, play(1)])]
+    == [row([play(2)]), row([play(1)]), row([:breathe, play(1)])]
 }
 
 fn chord(lots: ChordLots, beats: Beats = 1) -> Step { :play(Chord { lots, beats }) }
 
 test "lots with 'and' between them are a chord, and its dashes hold them all" {
   expect calls("lamp AND wardrobe and bed - - bed and lamp lamp")
-    == [:row([chord([2, 0, 1], 3), chord([1, 2]), play(2)])]
+    == [row([chord([2, 0, 1], 3), chord([1, 2]), play(2)])]
 }
 
 test "'and' needs a lot on each side" {
@@ -40,6 +42,9 @@ test "'and' needs a lot on each side" {
     "bed and. lamp",
     "bed and # lamp",
     "bed and going",
+    "bed and meanwhile lamp",
+    "bed meanwhile and lamp",
+    "bed meanwhile lamp and",
     "bed and sold",
     "bed and key",
     "bed and \"lamp\"",
@@ -59,17 +64,51 @@ test "a chord has up to four different lots, and a sale has only one" {
     == "2: a sale has to end its sentence, as in: Sold, the lamp!"
 }
 
+test "Meanwhile gives a left hand to the row before it, on its line or a later one" {
+  between = each(" ", ". ", "., ", "...\n\n", "\n# oom-pah\n. ! ")
+  word = each("Meanwhile ", "meanwhile, ", "MEANWHILE: ", "Meanwhile , ")
+  script = parse("Lots: wardrobe, bed, lamp\nlamp - - -{between}{word}wardrobe bed and lamp - ,")
+  expect script.calls
+    == [Said { line: 2, call: :row([play(2, 4)], [play(0), chord([1, 2], 2), :breathe]) }]
+}
+
+test "a left hand is ended like a row, and only its first comma is punctuation" {
+  expect calls("lamp, meanwhile: , bed going lamp")
+    == [:row([play(2), :breathe], [:breathe, play(1)]), :going, row([play(2)])]
+  expect calls("lamp meanwhile,,\nbed") == [:row([play(2)], [:breathe]), row([play(1)])]
+  expect calls("lamp \"Meanwhile, bed.\"") == [row([play(2)]), :card("Meanwhile, bed.")]
+}
+
+test "Meanwhile has to come straight after a row" {
+  before = each("", "bed. Going", "bed. Sold", "bed. Key", "bed \"Oh.\"", "bed meanwhile lamp")
+  expect complaint("Lots: bed, lamp\n{before}\nMeanwhile bed")
+    == "3: \"Meanwhile\" has to follow a row"
+  expect complaint("Lots: bed\nbed - meanwhile bed meanwhile bed")
+    == "2: \"Meanwhile\" has to follow a row"
+  expect complaint("Lots: meanwhile")
+    == "1: 'meanwhile' is part of his patter, so it can't be a lot"
+}
+
+test "a left hand needs something to play, and no more beats than its row" {
+  said = "Lots: bed, lamp\nbed and lamp - ,\nMeanwhile"
+  nothing = each("", ",", ":", ". bed", "\nbed", " # bed", ", going", " \"Oh.\"", " meanwhile bed")
+  expect complaint("{said}{nothing}") == "3: the left hand has nothing to play"
+  expect complaint("{said}: , bed and lamp -") == "none"
+  expect complaint("{said}: , bed - -") == "3: the left hand is longer than its row"
+  expect complaint("{said} - bed") == "3: a dash has to follow the note that it holds"
+}
+
 test "commas in the rest of his patter aren't breaths" {
   expect calls("lamp going once, going twice, sold! Key, bed")
-    == [:row([play(2)]), :going, :going, :sold(none, ""), :key, :row([play(1)])]
+    == [row([play(2)]), :going, :going, :sold(none, ""), :key, row([play(1)])]
 }
 
 test "a comma that touches a stop or a card isn't a breath, so it doesn't replace the row" {
-  tune = Call.row([play(2), play(1)])
+  tune = row([play(2), play(1)])
   expect calls("lamp bed. Going..., going…, gone!") == [tune, :going, :going, :sold(none, "")]
   expect calls("lamp bed. Going, \"Any more?\", going")
     == [tune, :going, :card("Any more?"), :going]
-  expect calls("\"Oh.\" , bed. , bed")[1..] == [Call.row([:breathe, play(1)])].repeat(2)
+  expect calls("\"Oh.\" , bed. , bed")[1..] == [row([:breathe, play(1)])].repeat(2)
 }
 
 test "a sale may name its lot and its buyer" {
@@ -80,7 +119,7 @@ test "a sale may name its lot and its buyer" {
 
 test "words in quotes are a title card" {
   expect calls("bed \"Lot #9.  Sold?\" “Oh.”")
-    == [:row([play(1)]), :card("Lot #9. Sold?"), :card("Oh.")]
+    == [row([play(1)]), :card("Lot #9. Sold?"), :card("Oh.")]
 }
 
 test "a card can quote, and ends at the quote that pairs with its first" {
@@ -93,7 +132,7 @@ test "a card can quote, and ends at the quote that pairs with its first" {
 }
 
 test "straight quotes inside straight ones make two cards" {
-  expect calls("\"Mine says \"bed\".\"") == [:card("Mine says"), :row([play(1)]), :card(".")]
+  expect calls("\"Mine says \"bed\".\"") == [:card("Mine says"), row([play(1)]), :card(".")]
 }
 
 test "a mistake says where it is and what's wrong" {
@@ -120,7 +159,7 @@ test "there can be as many lots as the piano has notes" {
 
 const fragments: List<Text> = [
   "bed", "lamp", " ", " ", "\n", ",", "-", ".", "\"", "#", ":", "é", "*", " going ", " sold ",
-  " to ", " the ", " key ", " Mr", " and ",
+  " to ", " the ", " key ", " Mr", " and ", " meanwhile ",
 ]
 
 test "any jumble of patter is read or refused" (picks: List<u8>, noise: Text) {
@@ -182,29 +221,42 @@ test "a card that lacks its own closing quote is refused, whatever else is on it
 
 type Sentence =
   | tune(first: Sound, rest: List<Sound>)
+  | duet(first: Sound, rest: List<Sound>, other: Sound, pause: u8)
   | again
   | sale(lot: u8?, has_buyer: Bool)
   | aside(Opening, List<Scrap>)
   | door
 
+fn written_row(sounds: [Sound], lots: Int) -> (Text, List<Step>) {
+  var words = List<Text>(), steps = List<Step>()
+  for sound in sounds {
+    if sound is :note(pick, others, holds) {
+      var struck: List<Lot> = [Int(pick) % lots]
+      for other in others { struck.push_unique(Int(other) % lots) }
+      words.push("{struck.map(lot => "Crate{lot}").join(" and ")}{" -".repeat(holds)}")
+      steps.push(chord(struck, 1 + holds))
+    } else {
+      words.push(",")
+      steps.push(:breathe)
+    }
+  }
+
+  (words.join(" "), steps)
+}
+
 // A sentence in his words, and the call that it should be read as.
 fn written(sentence: Sentence, lots: Int) -> (Text, Call) {
   match sentence {
     :tune(first, rest) => {
-      var words = List<Text>(), steps = List<Step>()
-      for sound in [first] + rest {
-        if sound is :note(pick, others, holds) {
-          var struck: List<Lot> = [Int(pick) % lots]
-          for other in others { struck.push_unique(Int(other) % lots) }
-          words.push("{struck.map(lot => "Crate{lot}").join(" and ")}{" -".repeat(holds)}")
-          steps.push(chord(struck, 1 + holds))
-        } else {
-          words.push(",")
-          steps.push(:breathe)
-        }
-      }
-
-      (words.join(" "), :row(steps))
+      (words, steps) = written_row([first] + rest, lots)
+      (words, row(steps))
+    }
+    :duet(first, rest, other, pick) => {
+      // The tune has all of the left hand and more, so it's never the shorter.
+      (words, steps) = written_row([other, first] + rest, lots)
+      (left_words, left) = written_row([first] + rest, lots)
+      pauses = pauses_after(none) + [" "]
+      ("{words}{pauses[Int(pick) % pauses.size]}Meanwhile, {left_words}", :row(steps, left))
     }
     :again => ("Going", :going)
     :sale(pick, has_buyer) => {
@@ -248,6 +300,7 @@ test "what's written is what's read, however it's punctuated and for a list of a
     line += pause.count("\n")
     text += "{pause}{words}"
     expected.push(Said { line, call })
+    line += words.count("\n")
   }
 
   expect parse(text) == Script { lots: names, calls: expected }

@@ -285,14 +285,14 @@ fn Auctioneer.say(edit self, call: Call, edit sale: Sale) {
   // Only a new row replaces the one that he remembers, or slows him down.
   claim if succeeds {
     match call {
-      :row(steps) => @row == steps and @goings == 0
+      :row(steps, _) => @row == steps and @goings == 0
       :going => @row == old @row and @goings == old @goings + 1
       else => self == old self
     }
   }
 
   match call {
-    :row(steps) => {
+    :row(steps, _) => {
       self = Auctioneer { row: steps }
       sale.play(:row, @row)
     }
