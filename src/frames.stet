@@ -18,7 +18,7 @@ const lookahead = 48
 pub fn beats(cue: Cue) -> Int? {
   match cue.event {
     :step(step, _) => step.beats()
-    :heading(_) | :gavel(_, _) | :card(_) | :key | :end => none
+    :heading(_, _) | :gavel(_, _) | :card(_) | :key | :end => none
   }
 }
 
@@ -65,7 +65,7 @@ fn shot_size(cues: [Cue]) -> Size {
   require not cues.is_empty()
   claim 1 <= result <= cues.size and is_one_picture(cues[..result])
 
-  if cues[0].event is :heading(_) {
+  if cues[0].event is :heading(_, _) {
     row = cues[..row_size(cues)]
     return if bays.are_needed(row) { row.size } else { 1 + first_share(phrase(cues[1..])) }
   }
@@ -78,7 +78,8 @@ spec fn end_of(shots: [Shot]) -> Int { shots.last()?.end else 0 }
 spec fn is_tune(cue: Cue) -> Bool { cue.event is :step(_, _) }
 
 spec fn is_one_picture(cues: [Cue]) -> Bool {
-  cues.size == 1 or every at, cue in cues { is_tune(cue) or (at == 0 and cue.event is :heading(_)) }
+  cues.size == 1
+    or every at, cue in cues { is_tune(cue) or (at == 0 and cue.event is :heading(_, _)) }
 }
 
 pub fn cut(cues: [Cue]) -> List<Shot> {
@@ -106,7 +107,7 @@ pub fn cut(cues: [Cue]) -> List<Shot> {
 
 pub fn of(shot: Shot, cues: [Cue]) -> List<Frame> {
   row = cues[shot.first..shot.end]
-  :heading(heading) = row[0].event else return [:whole(shot)]
+  :heading(heading, _) = row[0].event else return [:whole(shot)]
   if not bays.are_needed(row) { return [:whole(shot)] }
 
   var frames = List<Frame>()

@@ -1,7 +1,7 @@
 // What a script means, for the claim on `sale.conduct`. It follows README.md, and shares no code
 // with the conductor, so that one slip can't change both.
 import ./patter { Call, Chord, Said, Step }
-import ./sale { Cue, Heading }
+import ./sale { Cue, Heading, Stroke }
 import ./scale { Lot, LotCount }
 
 // One thing that happens in a sale. A step is the same act whichever of its lots are holes, so a
@@ -23,10 +23,11 @@ pub spec fn announcing(heading: Heading) -> Act {
   }
 }
 
-// Title cards are left out, since he adds some of his own.
+// Title cards are left out, since he adds some of his own. So is the left hand, which can't move
+// any of this, and is described at the end.
 pub spec fn act_of(cue: Cue) -> [Act] {
   match cue.event {
-    :heading(heading) => [announcing(heading)]
+    :heading(heading, _) => [announcing(heading)]
     :step(step, _) => [:step(step, cue.length)]
     :gavel(lot, buyer) => [:gavel(lot, buyer)]
     :card(_) => []
@@ -144,4 +145,52 @@ pub spec fn all_make_sense(lots: LotCount, calls: [Said]) -> Bool {
       lots,
     )
   }
+}
+
+pub spec fn length_of(steps: [Step]) -> Int { steps.sum(step => beats_of(step)) }
+
+// What the left hand plays in the last `beats` of its row, when it has played `done` steps. It goes
+// round and round, and the step that reaches the row's end stops there.
+pub spec fn accompaniment(left: [Step], done: Int, beats: Int) -> [Step] {
+  if left.is_empty() or done < 0 or beats <= 0 { return [] }
+  step = left[done % left.size]
+  if step is :play(chord) and chord.beats > beats { return [:play(Chord { ..chord, beats })] }
+  [step] + accompaniment(left, done + 1, beats - beats_of(step))
+}
+
+pub spec fn played(strokes: [Stroke]) -> [Act] {
+  strokes.map(stroke => Act.step(stroke.step, stroke.length))
+}
+
+pub spec fn left_hand_of(cue: Cue) -> [[Act]] {
+  if cue.event is :heading(_, left) { [played(left)] } else { [] }
+}
+
+// What the left hand plays under each heading.
+pub spec fn left_hands_of(cues: [Cue]) -> [[Act]] { cues.flat_map(left_hand_of) }
+
+pub spec fn latest_left(calls: [Said]) -> [Step] {
+  last = calls.last() else return []
+  if last.call is :row(_, left) { left } else { latest_left(calls[..calls.size - 1]) }
+}
+
+pub spec fn under(row: [Step], left: [Step], beat: Int) -> [Act] {
+  tune(accompaniment(left, 0, length_of(row)), beat)
+}
+
+// The left hand starts afresh with each row and each "Going", on the same beat as the tune.
+pub spec fn left_effect(call: Call, row: [Step], left: [Step], goings: Int) -> [[Act]] {
+  match call {
+    :row(steps, given) => [under(steps, given, beat(0))]
+    :going => [under(row, left, beat(goings + 1))]
+    :sold(_, _) | :card(_) | :key => []
+  }
+}
+
+// The list of lots has no left hand.
+pub spec fn left_hands_for(calls: [Said]) -> [[Act]] {
+  last = calls.last() else return [[]]
+  earlier = calls[..calls.size - 1]
+  left_hands_for(earlier)
+    + left_effect(last.call, latest_row(earlier), latest_left(earlier), goings_after(earlier))
 }

@@ -1,6 +1,7 @@
 // Conducts the sale that a script describes. The result is one list of timed cues, which is all
 // that the sound and the score are made from.
-import ./meaning { acts_of }
+import ./left_hand
+import ./meaning { acts_of, left_hands_of }
 import ./patter { Call, Chord, Lots, Mistake, Script, Step }
 import ./scale { Lot }
 import ./suspicions
@@ -25,8 +26,8 @@ fn Heading.goings(self) -> Goings {
 }
 
 pub type Event =
-  | heading(Heading)
-  | step(Step, holes: List<Lot>)   // Its lots that are sold leave holes, and the rest are notes.
+  | heading(Heading, left: List<Stroke>)  // The left hand plays these under the steps that follow.
+  | step(Step, holes: List<Lot>)  // Its lots that are sold leave holes, and the rest are notes.
   | gavel(lot: Lot?, buyer: Text)  // With no lot, it sells the house.
   | card(Text)
   | key
@@ -57,7 +58,12 @@ pub type Sale {
   claim every i in 0..@cues.size { @cues[i].start == end_of(@cues[..i]) }
   claim @length == end_of(@cues)
 
-  // A lot's note sounds until its gavel falls, and is a hole ever after.
+  // The left hand starts with its row, and its strokes follow one another too.
+  claim every cue in @cues {
+    if cue.event is :heading(_, left) { run_on_from(cue.start, left) }
+  }
+
+  // In either hand, a lot's note sounds until its gavel falls, and is a hole ever after.
   claim every i in 0..@cues.size { may_follow(@cues[..i], @cues[i].event) }
   claim every lot: Lot { @sold.has(lot) == was_sold(@cues, lot) }
 
@@ -80,6 +86,15 @@ spec fn end_of(cues: [Cue]) -> Int {
   last.start + last.length
 }
 
+spec fn end_from(start: Int, strokes: [Stroke]) -> Int {
+  last = strokes.last() else return start
+  last.start + last.length
+}
+
+spec fn run_on_from(start: Int, strokes: [Stroke]) -> Bool {
+  every i in 0..strokes.size { strokes[i].start == end_from(start, strokes[..i]) }
+}
+
 spec fn was_sold(cues: [Cue], lot: Lot) -> Bool {
   any cue in cues { cue.event is :gavel(some(sold), _) and sold == lot }
 }
@@ -100,6 +115,7 @@ spec fn are_holes(holes: [Lot], step: Step, earlier: [Cue]) -> Bool {
 
 spec fn may_follow(earlier: [Cue], event: Event) -> Bool {
   match event {
+    :heading(_, left) => every stroke in left { are_holes(stroke.holes, stroke.step, earlier) }
     :step(step, holes) => are_holes(holes, step, earlier)
     :gavel(some(lot), _) => not was_sold(earlier, lot)
     :gavel(none, _) => not was_house_sold(earlier)
@@ -145,6 +161,7 @@ fn card_length(words: Str) -> Int { milliseconds(1000 + 40 * words.char_count())
 fn Sale.add(edit self, length: Int, take event: Event) {
   require length >= 0
   proved require may_follow(@cues, event)
+  proved require if event is :heading(_, left) { run_on_from(@length, left) }
   claim fails == (old @length + length > max_samples)
 
   if length > max_samples - @length { fail Refusal.too_long }
@@ -168,13 +185,38 @@ fn Sale.play_step(edit self, step: Step, beat: Samples) {
 
   claim if succeeds {
     acts_of(@cues) == acts_of(old @cues) + [meaning.timed(step, beat)]
+      and left_hands_of(@cues) == left_hands_of(old @cues)
   }
 
   length = step.beats().checked_mul(beat) else fail Refusal.too_long
   @add(length, :step(step, @holes_in(step)))
 }
 
-fn Sale.play(edit self, heading: Heading, row: [Step]) {
+// Times the left hand's steps from now on. They take none of the sale's time.
+fn Sale.time_strokes(self, steps: [Step], beat: Samples) -> List<Stroke> {
+  claim succeeds or fails Refusal.too_long
+  claim if succeeds {
+    meaning.played(result) == meaning.tune(steps, beat)
+      and run_on_from(@length, result)
+      and every stroke in result { are_holes(stroke.holes, stroke.step, @cues) }
+  }
+
+  var strokes = List<Stroke>(), start = @length
+  for done, step in steps {
+    invariant meaning.played(strokes) == meaning.tune(steps[..done], beat)
+    invariant run_on_from(@length, strokes) and start == end_from(@length, strokes)
+    invariant every stroke in strokes { are_holes(stroke.holes, stroke.step, @cues) }
+
+    length = step.beats().checked_mul(beat) else fail Refusal.too_long
+    if length > max_samples - start { fail Refusal.too_long }
+    strokes.push(Stroke { start, length, step, holes: @holes_in(step) })
+    start += length
+  }
+
+  strokes
+}
+
+fn Sale.play(edit self, heading: Heading, row: [Step], left: [Step]) {
   // After the heading, there's one cue for each step, whatever has been sold.
   spec first = (old @cues).size + 1
   claim if succeeds {
@@ -188,11 +230,16 @@ fn Sale.play(edit self, heading: Heading, row: [Step]) {
     acts_of(@cues) == opening + meaning.tune(row, beat_length(heading.goings()))
   }
 
+  spec left_hands =
+    left_hands_of(old @cues) + [meaning.under(row, left, beat_length(heading.goings()))]
+  claim if succeeds { left_hands_of(@cues) == left_hands }
+
   beat = beat_length(heading.goings())
-  @add(0, :heading(heading))
+  @add(0, :heading(heading, @time_strokes(left_hand.under(row, left), beat)))
   for done, step in row {
     invariant @cues.size == first + done
     invariant acts_of(@cues) == opening + meaning.tune(row[..done], beat)
+    invariant left_hands_of(@cues) == left_hands
 
     @play_step(step, beat)
   }
@@ -203,10 +250,11 @@ fn Sale.list_lots(edit self) {
   claim succeeds or fails Refusal.too_long
   claim if succeeds {
     acts_of(@cues) == acts_of(old @cues) + meaning.acts_for(@lots.size, [])
+      and left_hands_of(@cues) == left_hands_of(old @cues) + meaning.left_hands_for([])
   }
 
   row = List.filled_by(@lots.size, lot => Step.play(Chord { lots: [lot], beats: 1 }))
-  @play(:lots, row + [:breathe])
+  @play(:lots, row + [:breathe], [])
 }
 
 fn Sale.last_unsold(self, lots: [Lot]) -> Lot? {
@@ -250,6 +298,7 @@ fn Sale.sell(edit self, lot: Lot?, buyer: Str) {
   }
 
   claim if succeeds { acts_of(@cues) == acts_of(old @cues) + [:gavel(lot, buyer)] }
+  claim left_hands_of(@cues) == left_hands_of(old @cues)
 
   proof acts_show_sales(@cues)
   if lot is some(named) and @sold.has(named) { fail Refusal.already_sold }
@@ -263,19 +312,26 @@ fn Sale.show_card(edit self, words: Str) { @add(card_length(words), :card(words)
 fn Sale.voice_suspicion(edit self) {
   claim succeeds or fails Refusal.too_long
   claim if succeeds { acts_of(@cues) == acts_of(old @cues) }
+  claim left_hands_of(@cues) == left_hands_of(old @cues)
 
   some(Cue { event: :gavel(some(lot), _), .. }) = @cues.last() else return
   if suspicions.remark(@lots[lot], @sold.size, @lots.size) is some(words) { @show_card(words) }
 }
 
-// What the auctioneer keeps in his head: the latest row, and how often he has repeated it.
-type Auctioneer { row: List<Step> = [], goings: Goings = 0 }
+// What the auctioneer keeps in his head: the latest row, its left hand, and how often he has
+// repeated them.
+type Auctioneer { row: List<Step> = [], left: List<Step> = [], goings: Goings = 0 }
 
 fn Auctioneer.say(edit self, call: Call, edit sale: Sale) {
   // He performs what the call means. So "Going" plays the row that he remembers, on the next beat.
   spec earlier = acts_of(old sale.cues)
   claim if succeeds {
     acts_of(sale.cues) == earlier + meaning.effect(call, old @row, old @goings, earlier)
+  }
+
+  claim if succeeds {
+    left_hands_of(sale.cues)
+      == left_hands_of(old sale.cues) + meaning.left_effect(call, old @row, old @left, old @goings)
   }
 
   // He refuses what makes no sense, and nothing else unless the WAV is full.
@@ -285,21 +341,21 @@ fn Auctioneer.say(edit self, call: Call, edit sale: Sale) {
   // Only a new row replaces the one that he remembers, or slows him down.
   claim if succeeds {
     match call {
-      :row(steps, _) => @row == steps and @goings == 0
-      :going => @row == old @row and @goings == old @goings + 1
+      :row(steps, left) => @row == steps and @left == left and @goings == 0
+      :going => @row == old @row and @left == old @left and @goings == old @goings + 1
       else => self == old self
     }
   }
 
   match call {
-    :row(steps, _) => {
-      self = Auctioneer { row: steps }
-      sale.play(:row, @row)
+    :row(steps, left) => {
+      self = Auctioneer { row: steps, left }
+      sale.play(:row, @row, @left)
     }
     :going => {
       if @row.is_empty() { fail Refusal.no_row }
       @goings = Goings.of(@goings + 1) else fail Refusal.too_fast
-      sale.play(:going(@goings), @row)
+      sale.play(:going(@goings), @row, @left)
     }
     :sold(lot, buyer) => sale.sell(lot else sale.lot_on_offer(@row), buyer)
     :card(words) => sale.show_card(words)
@@ -312,6 +368,11 @@ pub fn conduct(script: Script) -> Sale uses nothing {
   claim if succeeds {
     result.lots == script.lots
       and acts_of(result.cues) == meaning.acts_for(script.lots.size, script.calls) + [:end]
+  }
+
+  // So is what the left hand plays under them.
+  claim if succeeds {
+    left_hands_of(result.cues) == meaning.left_hands_for(script.calls)
   }
 
   // Each "Going" has a shorter beat than the time before.
@@ -332,6 +393,8 @@ pub fn conduct(script: Script) -> Sale uses nothing {
     for done, said in script.calls {
       invariant acts_of(sale.cues) == meaning.acts_for(script.lots.size, script.calls[..done])
       invariant auctioneer.row == meaning.latest_row(script.calls[..done])
+      invariant left_hands_of(sale.cues) == meaning.left_hands_for(script.calls[..done])
+      invariant auctioneer.left == meaning.latest_left(script.calls[..done])
       invariant auctioneer.goings == meaning.goings_after(script.calls[..done])
       invariant meaning.all_make_sense(script.lots.size, script.calls[..done])
 

@@ -25,7 +25,7 @@ fn spell(sale: Sale, cue: Cue) -> Text? {
     :gavel(some(lot), _) => "SOLD:{sale.lots[lot]}"
     :gavel(none, _) => "SOLD"
     :key => "KEY"
-    :heading(_) | :card(_) | :end => none
+    :heading(_, _) | :card(_) | :end => none
   }
 }
 
@@ -122,6 +122,132 @@ test "a sale agrees with a plain model" (remarks: List<Remark>) {
   }
 
   expect heard(text) == expected.join(" ")
+}
+
+// Spells out the left hand of each row and each "Going", from the first beat of its row.
+fn left_hands(text: Str) -> List<Text> {
+  sale = sale_of(text)
+  sale.cues[5..].filter_map(cue => {
+    :heading(_, left) = cue.event else return none
+    some(left.map(stroke => "{stroke.start - cue.start} {spell_stroke(sale, stroke)}").join(", "))
+  })
+}
+
+test "the left hand repeats, is cut off with its row, and loses only what's sold" {
+  expect left_hands("lamp - chair lamp -\nMeanwhile, bed chair and lamp -\nSold chair. Going. bed")
+    == [
+      "0 bed:14700, 14700 chair+lamp:29400, 44100 bed:14700, 58800 chair+lamp:14700",
+      "0 bed:13230, 13230 (chair)+lamp:26460, 39690 bed:13230, 52920 (chair)+lamp:13230",
+      "",
+    ]
+}
+
+test "the left hand plays under the row's last breath, and a hole is cut short too" {
+  expect left_hands("Sold bed. lamp - - - , meanwhile: , bed -")
+    == ["0 ,:14700, 14700 (bed):29400, 44100 ,:14700, 58800 (bed):14700"]
+}
+
+test "a bare Sold ignores the left hand" {
+  expect heard("lamp meanwhile bed. Sold") == "lamp:14700 SOLD:lamp"
+  expect refusal("lamp\nMeanwhile bed\nSold!\nSold!") == (5, Refusal.nothing_offered.message)
+}
+
+test "a row that's too long for a WAV is refused on its own line, whatever is under it" {
+  expect refusal("bed{"-".repeat(146_100)}\nMeanwhile lamp") == (2, Refusal.too_long.message)
+}
+
+type Touch = (List<Piece>, Holds)  // With no pieces, it's a breath.
+type Touches = List<Touch> where it.size <= 8
+type Patter = row(Touch, Touches, left: Touches) | going | sold(Piece?) | card | key
+type Patters = List<Patter> where it.size <= 12
+
+fn beats_in(touches: [Touch]) -> Int {
+  touches.sum(((pieces, holds)) => if pieces.is_empty() { 1 } else { 1 + holds })
+}
+
+fn words_for(touches: [Touch]) -> Text {
+  touches
+    .map(((pieces, holds)) => {
+      if pieces.is_empty() { return "," }
+      "{Set.of(pieces).keys().map(piece => piece.name).join(" and ")}{"-".repeat(holds)}"
+    })
+    .join(" ")
+}
+
+// A plain model of the left hand: it writes out one word for each beat, and reads them round.
+fn left_by_beats(left: [Touch], beats: Int, gone: Set<Piece>) -> List<Text> {
+  var words = List<Text>()
+  for (pieces, holds) in left {
+    names =
+      Set.of(pieces).keys().map(piece => if gone.has(piece) { "({piece})" } else { "{piece}" })
+    words.push(if pieces.is_empty() { "," } else { names.join("+") })
+    if not pieces.is_empty() { words.grow_by(holds, "-") }
+  }
+
+  if words.is_empty() { [] } else { List.filled_by(beats, beat => words[beat % words.size]) }
+}
+
+fn beats_played(sale: Sale, heading: Cue, beat: Int) -> List<Text> {
+  :heading(_, left) = heading.event else panic("it isn't a heading")
+  var words = List<Text>()
+  for stroke in left {
+    expect stroke.start == heading.start + words.size * beat and stroke.length % beat == 0
+    words.push(spell_stroke(sale, stroke).cut(':').0)
+    words.grow_by(stroke.length / beat - 1, "-")
+  }
+
+  words
+}
+
+test "the left hand agrees with a plain model, and never moves anything" (said: Patters) {
+  var both = "", alone = "", tune = List<Touch>(), left = List<Touch>(), tempo = 180
+  var gone = Set<Piece>(), expected = List<(Int, List<Text>)>()
+  for sentence in said {
+    var words = "", meanwhile = ""
+    match sentence {
+      :row(first, rest, under) => {
+        (tune, left, tempo) = ([first] + rest, under, 180)
+        while beats_in(left) > beats_in(tune) { _ = left.pop() }
+        words = words_for(tune)
+        if not left.is_empty() { meanwhile = " Meanwhile: {words_for(left)}" }
+      }
+      :going => {
+        if tune.is_empty() { continue }
+        (words, tempo) = ("Going", tempo + 20)
+      }
+      :sold(named) => {
+        offered =
+          tune.flat_map(((pieces, _)) => Set.of(pieces).keys()).filter(piece => not gone.has(piece))
+        piece = named else offered.last() else continue
+        if not gone.add(piece) { continue }
+        words = if named is none { "Sold" } else { "Sold {piece}" }
+      }
+      :card => words = "\"Oh.\""
+      :key => words = "Key"
+    }
+
+    both += "{words}{meanwhile}\n"
+    alone += "{words}\n"
+    if sentence is :row(_, _, _) | :going {
+      expected.push((44_100 * 60 / tempo, left_by_beats(left, beats_in(tune), gone)))
+    }
+  }
+
+  sale = sale_of(both)
+  headings = sale.cues[5..].filter(cue => cue.event is :heading(_, _))
+  expect headings.size == expected.size
+  for at, (beat, words) in expected { expect beats_played(sale, headings[at], beat) == words }
+  expect Set.of(sale.sold.map(lot => Piece.all[lot])) == gone
+
+  silenced = sale.cues.map(cue => {
+    if cue.event is :heading(heading, _) {
+      Cue { ..cue, event: :heading(heading, []) }
+    } else {
+      cue
+    }
+  })
+
+  expect silenced == sale_of(alone).cues
 }
 
 fn cards(text: Str) -> List<Text> {

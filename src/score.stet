@@ -28,7 +28,7 @@ fn timecode(at: Samples) -> Text {
 fn draw_shot(sale: Sale, shot: Shot) -> Html {
   cue = sale.cues[shot.first]
   match cue.event {
-    :heading(_) | :step(_, _) => stave.draw(sale.cues[shot.first..shot.end], sale.lots)
+    :heading(_, _) | :step(_, _) => stave.draw(sale.cues[shot.first..shot.end], sale.lots)
     :gavel(lot, buyer) =>
       stave.timed("gavel", cue.start, cue.length, scenes.gavel(sale, cue, lot, buyer))
     :card(words) => stave.timed("card", cue.start, cue.length, scenes.card(words))

@@ -61,7 +61,7 @@ fn sound_of(cue: Cue, piano: Piano, seed: u64) -> List<F64> {
   match cue.event {
     :gavel(_, _) => effects.gavel(edit rng)
     :key => effects.door_key(edit rng)
-    :step(_, _) | :heading(_) | :card(_) | :end => []
+    :step(_, _) | :heading(_, _) | :card(_) | :end => []
   }
 }
 

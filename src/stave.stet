@@ -137,7 +137,7 @@ fn draw_cue(cue: Cue, lots: Lots, slot: Slot) -> Html {
       and list == lots
   }
 
-  if cue.event is :heading(heading) { return draw_heading(heading) }
+  if cue.event is :heading(heading, _) { return draw_heading(heading) }
   stroke = cue.stroke() else panic("that has a frame to itself")
   match stroke.step.lots() {
     [] => draw_breath(slot)
