@@ -22,17 +22,22 @@ fn notes_of(stroke: Stroke) -> List<Lot> {
   stroke.step.lots().filter(lot => not stroke.holes.has(lot)).sorted()
 }
 
+table Hand | force: F64 {
+  tune     | 1.0
+  left     | 0.5
+}
+
 // Different pitches add up in power, so a whole chord is about as loud as one note. This goes by
 // the chord as it's written, so a sale leaves its other notes as they were.
-fn force_of(step: Step) -> F64 { 1.0 / F64(step.lots().size).sqrt() }
+fn force_of(step: Step, hand: Hand) -> F64 { hand.force / F64(step.lots().size).sqrt() }
 
-fn strike(stroke: Stroke, piano: Piano) -> List<F64> {
+fn strike(stroke: Stroke, hand: Hand, piano: Piano) -> List<F64> {
   // The piano plays each note's own lot, once and for the whole stroke, and nothing else.
   claim before Piano.play(_, lot, start, length, force) {
     notes_of(stroke).get(Piano.play.calls.size) == lot
       and start == stroke.start
       and length == stroke.length
-      and identical(force, force_of(stroke.step))
+      and identical(force, force_of(stroke.step, hand))
   }
 
   claim Piano.play.calls.size == notes_of(stroke).size
@@ -43,7 +48,10 @@ fn strike(stroke: Stroke, piano: Piano) -> List<F64> {
   for done, lot in notes_of(stroke) {
     invariant Piano.play.calls.size == done
 
-    signal.mix_in(edit sound, piano.play(lot, stroke.start, stroke.length, force_of(stroke.step)))
+    signal.mix_in(
+      edit sound,
+      piano.play(lot, stroke.start, stroke.length, force_of(stroke.step, hand)),
+    )
   }
 
   sound
@@ -52,17 +60,42 @@ fn strike(stroke: Stroke, piano: Piano) -> List<F64> {
 // What a cue adds to the room. It may end before the cue does, and the rest is silence.
 fn sound_of(cue: Cue, piano: Piano, seed: u64) -> List<F64> {
   // A step is struck once, and the piano plays for no other cue.
-  claim before strike(stroke, _) { cue.stroke() == stroke }
+  claim before strike(stroke, hand, _) { cue.stroke() == stroke and hand == :tune }
   claim strike.calls.size == if cue.event is :step(_, _) { 1 } else { 0 }
   claim if cue.event is not :step(_, _) { Piano.play never called }
 
-  if cue.stroke() is some(stroke) { return strike(stroke, piano) }
+  if cue.stroke() is some(stroke) { return strike(stroke, :tune, piano) }
   var rng = random.stream(seed, cue.start)
   match cue.event {
     :gavel(_, _) => effects.gavel(edit rng)
     :key => effects.door_key(edit rng)
     :step(_, _) | :heading(_, _) | :card(_) | :end => []
   }
+}
+
+// The left hand's strokes under the latest heading, and the sound of the last one that it struck.
+type LeftHand {
+  strokes: List<Stroke> = [],
+  struck: Size = 0,
+  sound: List<F64> = [],
+  since: Int = 0,
+}
+
+// What it adds to the room at sample `now`. It has to be asked for each sample in turn.
+fn LeftHand.play(edit self, now: Int, piano: Piano) -> F64 {
+  // It strikes its next stroke on the sample that the stroke starts at, and on no other.
+  spec next = (old @strokes).get(old @struck)
+  claim before strike(stroke, hand, _) { next == stroke and hand == :left }
+  claim strike.calls.size == if next is some(stroke) and stroke.start == now { 1 } else { 0 }
+  claim @struck == old @struck + strike.calls.size and @strokes == old @strokes
+
+  if @strokes.get(@struck) is some(stroke) and stroke.start == now {
+    @sound = strike(stroke, :left, piano)
+    @since = now
+    @struck += 1
+  }
+
+  if now - @since < @sound.size { @sound[now - @since] } else { 0.0 }
 }
 
 // Passes the WAV to `add` in pieces, since a long one wouldn't fit in memory.
@@ -75,6 +108,8 @@ pub fn write<E>(sale: Sale, seed: u64, add: fn([u8]) fails E) uses nothing {
   claim if succeeds {
     sound_of.calls.size == sale.cues.size and wav.put_sample.calls.size == sale.length
   }
+
+  claim before LeftHand.play(_, now, _) { now == wav.put_sample.calls.size }
 
   // The header, the piano and each room are the ones for this sale, as it stands at that cue.
   claim before wav.header(samples) { samples == sale.length }
@@ -89,11 +124,13 @@ pub fn write<E>(sale: Sale, seed: u64, add: fn([u8]) fails E) uses nothing {
   piano = Piano(lots, seed)
   lift = signal.samples(effects.gavel_lift)
   var bytes = wav.header(sale.length), saleroom = Room(room.echo_after(0, lots))
+  var left = LeftHand {}
   for done, cue in sale.cues {
     invariant sound_of.calls.size == done
     invariant wav.put_sample.calls.size
       == if done == 0 { 0 } else { sale.cues[done - 1].start + sale.cues[done - 1].length }
 
+    if cue.event is :heading(_, strokes) { left = LeftHand { strokes } }
     sound = sound_of(cue, piano, seed)
     for at in 0..cue.length {
       invariant wav.put_sample.calls.size == cue.start + at
@@ -110,7 +147,8 @@ pub fn write<E>(sale: Sale, seed: u64, add: fn([u8]) fails E) uses nothing {
         else => 1.0
       }
 
-      played = if at < sound.size { sound[at] } else { 0.0 }
+      right = if at < sound.size { sound[at] } else { 0.0 }
+      played = right + left.play(cue.start + at, piano)
       wav.put_sample(edit bytes, volume * saleroom.hear(played))
       if bytes.size >= piece_bytes {
         add(bytes)

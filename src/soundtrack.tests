@@ -110,11 +110,11 @@ test "each gavel rings on for longer than the last" {
   for i in 1..5 { expect tails[i] > 1.2 * tails[i - 1] }
 }
 
-fn lay(edit track: [F64], stroke: Stroke, piano: Piano) {
+fn lay(edit track: [F64], stroke: Stroke, weight: F64, piano: Piano) {
   :play(chord) = stroke.step else return
   for lot in 0..52 {
     if not chord.lots.has(lot) or stroke.holes.has(lot) { continue }
-    force = 1.0 / F64(chord.lots.size).sqrt()
+    force = weight / F64(chord.lots.size).sqrt()
     for at, level in piano.play(lot, stroke.start, stroke.length, force) {
       track[stroke.start + at] += level
     }
@@ -129,7 +129,11 @@ fn mix(sale: Sale, seed: u64) -> List<F64> {
   var gone_from = Map.of_pairs([(0, 0)]), gone = 0
   for cue in sale.cues {
     var rng = random.stream(seed, cue.start), sound = List<F64>()
-    if cue.stroke() is some(stroke) { lay(edit track, stroke, piano) }
+    if cue.stroke() is some(stroke) { lay(edit track, stroke, 1.0, piano) }
+    if cue.event is :heading(_, left) {
+      for stroke in left { lay(edit track, stroke, 0.5, piano) }
+    }
+
     if cue.event is :key { sound = effects.door_key(edit rng) }
     if cue.event is :gavel(lot, _) {
       sound = effects.gavel(edit rng)
@@ -218,4 +222,46 @@ test "a sale takes just its own note out of a chord, and the rest are as long an
   for at, level in full { expect level.is_near(thinned[at] + lamp[at], 1e-9) }
   expect five_pitches.find_max_by(hertz => strength(lamp, hertz)) == 4
   expect strength(thinned, five_pitches[4]) < 0.1 * strength(full, five_pitches[4])
+}
+
+test "both hands are in the WAV, with their own notes at their own times" {
+  set_time_limit(120s)
+  sale = sale_of(
+    five_lots + each(
+      "lamp - chair clock -\nMeanwhile, wardrobe bed and clock -\nSold, the bed!\nGoing. lamp",
+      "lamp{"-".repeat(20)} , meanwhile: , lamp bed{"-".repeat(18)}. Key. Going. \"Oh.\"",
+      "bed and lamp , , meanwhile bed and lamp -. Sold.{" Going.".repeat(291)}",
+    )
+  )
+  (levels, expected) = (record(sale, 5), mix(sale, 5))
+  expect levels.size == expected.size
+  expect sale.cues.filter(cue => during(levels, cue) != during(expected, cue)) == []
+}
+
+test "the left hand has the tune's pitch, and is softer" {
+  name = each("wardrobe", "clock", "lamp")
+  tune = sale_of("{five_lots}, , {name}")
+  left = sale_of("{five_lots}, , , meanwhile: , , {name}")
+  beat = left.cues[left.cues.size - 2]
+  (loud, soft) = (record(tune), record(left))
+  expect five_pitches.find_max_by(hertz => strength(during(soft, beat), hertz))
+    == left.lots.find(name)
+  expect 0.4 < loudness(during(soft, beat)) / loudness(during(loud, beat)) < 0.7
+}
+
+test "a sold lot is silent in the left hand, and not even its echo outlasts the gavel" {
+  row = "Sold chair. lamp - lamp"
+  played = sale_of("{five_lots}{row} meanwhile bed -. Sold bed. Going")
+  unplayed = sale_of("{five_lots}{row}. Sold bed. Going")
+  gavel = played.cues.last_where(cue => cue.event is :gavel(_, _)) else panic("there's a gavel")
+  lands = gavel.start + signal.samples(effects.gavel_lift)
+  (with_bed, without_bed) = (record(played), record(unplayed))
+  expect with_bed[..lands] != without_bed[..lands]
+  expect with_bed[lands..] == without_bed[lands..]
+}
+
+test "the fullest chords in both hands don't reach the top of the WAV's range" {
+  chord = "wardrobe and bed and clock and chair"
+  levels = record(sale_of("{five_lots}Sold lamp. {chord} {chord} meanwhile {chord}"))
+  expect levels.all(level => level.abs() < 0.95)
 }
