@@ -1,30 +1,39 @@
-// Lays out a row that has chords. Each beat is a bay of the wall, where all that sounds together
-// stands side by side, so that no piece hides another.
+// Lays out a row that has chords or a left hand. Each beat is a bay of the wall, where all that
+// sounds together stands side by side, so that no piece hides another.
 import ./sale { Cue, Samples, Stroke }
 
-// A frame has room for this many pieces, as it does in a plain row.
+// A frame has room for this many pieces, as it does in a plain row. It's a full chord in each hand.
 pub const max_places = 8
 
-// One beat, and the stroke that's struck on it or held through it.
-pub data Bay { start: Samples, tune: Stroke }
+// One beat, and each hand's stroke that's struck on it or held through it.
+pub data Bay { start: Samples, tune: Stroke, left: Stroke? }
 
 // A breath takes a place too.
 pub fn places_for(stroke: Stroke) -> Int { max(stroke.step.lots().size, 1) }
 
-pub fn Bay.places(self) -> Int { places_for(@tune) }
+pub fn Bay.places(self) -> Int { places_for(@tune) + (@left.map(places_for) else 0) }
 
 // A row is a heading and its steps.
 pub fn are_needed(row: [Cue]) -> Bool {
-  row.any(cue => cue.event is :step(:play(chord), _) and chord.lots.size > 1)
+  row.any(cue => match cue.event {
+    :heading(_, left) => not left.is_empty()
+    :step(step, _) => step.lots().size > 1
+    else => false
+  })
 }
 
-pub fn of(row: [Cue]) -> List<Bay> {
-  var bays = List<Bay>()
-  for tune in row.filter_map(cue => cue.stroke()) {
-    beat = tune.length / tune.step.beats()
-    for count in 0..tune.step.beats() { bays.push(Bay { start: tune.start + count * beat, tune }) }
-  }
+// Each stroke once for each of its beats, with the sample that the beat starts at.
+fn by_beats(strokes: [Stroke]) -> List<(Samples, Stroke)> {
+  strokes.flat_map(stroke => {
+    beat = stroke.length / stroke.step.beats()
+    List.filled_by(stroke.step.beats(), count => (Samples(stroke.start + count * beat), stroke))
+  })
+}
 
+pub fn of(row: [Cue], left_hand: [Stroke]) -> List<Bay> {
+  var bays = by_beats(row.filter_map(cue => cue.stroke()))
+    .map(((start, tune)) => Bay { start, tune, left: none })
+  for beat, (_, stroke) in by_beats(left_hand) { bays[beat].left = stroke }
   bays
 }
 

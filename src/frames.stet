@@ -107,11 +107,11 @@ pub fn cut(cues: [Cue]) -> List<Shot> {
 
 pub fn of(shot: Shot, cues: [Cue]) -> List<Frame> {
   row = cues[shot.first..shot.end]
-  :heading(heading, _) = row[0].event else return [:whole(shot)]
+  :heading(heading, left) = row[0].event else return [:whole(shot)]
   if not bays.are_needed(row) { return [:whole(shot)] }
 
   var frames = List<Frame>()
-  for shown in take bays.share(bays.of(row)) {
+  for shown in take bays.share(bays.of(row, left)) {
     frames.push(:beats(if frames.is_empty() { heading } else { none }, shown))
   }
 

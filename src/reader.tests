@@ -2,7 +2,14 @@
 // dashes and commas at the printed tempo, and never from the samples that a note is marked with.
 
 // Something in a tune. A breath is named ",", and a lot as it is in the script.
-pub data Mark { name: Text, is_pale: Bool = false, start: Int, beats: Int = 1, length: Int }
+pub data Mark {
+  name: Text,
+  is_left: Bool = false,
+  is_pale: Bool = false,
+  start: Int,
+  beats: Int = 1,
+  length: Int,
+}
 
 // A silhouette, with its feet at (x, y).
 pub data Piece { shape: Text, is_pale: Bool, x: Int, y: Int, scale: F64 }
@@ -27,11 +34,12 @@ pub fn Area.touches(self, other: Area) -> Bool {
 // A line of the script's own words, and the room that it takes up in the frame.
 pub data Span { words: Text, size: F64, left: F64, right: F64, top: F64, bottom: F64 }
 
-// One beat of a row that has chords, between its two posts.
-pub data Bay { left: Int, right: Int, start: Int, length: Int }
+// One beat of a row that has chords or a left hand, between its two posts. What stands before
+// `shadow_end` is the left hand's.
+pub data Bay { left: Int, right: Int, shadow_end: Int = 0, start: Int, length: Int }
 
-// A dash in a bay. It holds whatever was on the same rail in the bay before.
-pub data Hold { rail: Int, is_pale: Bool, start: Int, length: Int }
+// A dash in a bay. It holds whatever the same hand had on that rail in the bay before.
+pub data Hold { is_left: Bool, rail: Int, is_pale: Bool, start: Int, length: Int }
 
 pub data Picture {
   place: (Int, Int),       // The frame's top and left, on the page.
@@ -123,8 +131,14 @@ fn Reader.count(edit self, edit picture: Picture, name: Str, is_pale: Bool, x: I
   beats = 1 + replace(edit @dashes, 0)
   picture.columns.push(x)
   if picture.bays.last() is some(bay) {
-    expect bay.left + 20 < x < bay.right - 20
-    picture.marks.push(Mark { name, is_pale, start: bay.start, length: bay.length })
+    expect bay.left + 20 < x < bay.right - 20 and (x - bay.shadow_end).abs() > 20
+    picture.marks.push(Mark {
+      name,
+      is_left: x < bay.shadow_end,
+      is_pale,
+      start: bay.start,
+      length: bay.length,
+    })
   } else {
     picture.marks.push(Mark { name, is_pale, start: @clock, beats, length: beats * @beat })
     @clock += beats * @beat
@@ -146,6 +160,7 @@ fn read_hold(tag: Str, bay: Bay) -> Hold {
   expect count_dashes(tag) == 1 and attribute(tag, "stroke") is "#f3e9cf" | "#1c1510"
   expect bay.left <= x <= bay.right - 46
   Hold {
+    is_left: x < bay.shadow_end,
     rail: y + 20,
     is_pale: attribute(tag, "stroke") == "#f3e9cf",
     start: bay.start,
@@ -155,23 +170,23 @@ fn read_hold(tag: Str, bay: Bay) -> Hold {
 
 // Adds each dash in a bay to the note or hole that it carries on, which may be frames earlier.
 fn follow_holds(edit pictures: [Picture]) {
-  var ending = Map<(Int, Int), (Int, Int)>()  // Finds a mark by its rail and the time it ends.
+  var ending = Map<(Bool, Int, Int), (Int, Int)>()  // Finds a mark by its hand, rail and end.
   for at in 0..pictures.size {
     var pieces = 0
     for index, mark in pictures[at].marks {
       if mark.name == "," { continue }
-      ending[(pictures[at].pieces[pieces].y, mark.start + mark.length)] = (at, index)
+      ending[(mark.is_left, pictures[at].pieces[pieces].y, mark.start + mark.length)] = (at, index)
       pieces += 1
     }
 
     for hold in copy pictures[at].holds {
       (frame, index) =
-        ending.swap_remove((hold.rail, hold.start)) else panic("a dash holds nothing")
+        ending.swap_remove((hold.is_left, hold.rail, hold.start)) else panic("a dash holds nothing")
       edit mark = pictures[frame].marks[index]
       expect mark.is_pale == hold.is_pale
       mark.beats += 1
       mark.length += hold.length
-      ending[(hold.rail, hold.start + hold.length)] = (frame, index)
+      ending[(hold.is_left, hold.rail, hold.start + hold.length)] = (frame, index)
     }
   }
 }
@@ -214,6 +229,20 @@ fn Reader.look(edit self, tag: Str, edit picture: Picture) {
     scale = numbers(between(tag, "scale(", ")"))[0]
     expect 0.3 < scale < 1.1
     picture.pieces.push(Piece { shape: shape[1..], is_pale: look == "patch", x, y, scale })
+  } else if class == "left-hand" {
+    edit bay = picture.bays.last() else panic("the shadow isn't in a bay")
+    bay.shadow_end = integer(attribute(tag, "x")) + integer(attribute(tag, "width"))
+    expect integer(attribute(tag, "x")) == bay.left and bay.shadow_end < bay.right
+  } else if class == "label" {
+    bay = picture.bays.last() else panic("the label isn't in a bay")
+    middle = match words {
+      "together" => (bay.left + bay.right) / 2
+      "left hand" => (bay.left + bay.shadow_end) / 2
+      "tune" => (bay.shadow_end + bay.right) / 2
+      else => panic("{words} isn't a label")
+    }
+
+    expect integer(attribute(tag, "x")) == middle
   } else if class == "bay" {
     @enter_bay(edit picture, attribute(tag, "d"))
   } else if tag.contains("stroke-dasharray") and picture.bays.last() is some(bay) {

@@ -104,15 +104,26 @@ test "the seed decides the scratches, and leaves the notes alone" (seed: u32) {
   expect drawn_notes(svg) == drawn_notes(other)
 }
 
-// The notes, holes and breaths that the WAV is made from.
-fn marks_heard(sale: Sale) -> List<Mark> {
-  sale.cues.filter_map(cue => cue.stroke()).flat_map(stroke => {
-    breath = Mark { name: ",", start: stroke.start, length: stroke.length }
-    :play(chord) = stroke.step else return [breath]
-    chord.lots.sorted().map(lot => {
-      Mark { ..breath, name: sale.lots[lot], is_pale: stroke.holes.has(lot), beats: chord.beats }
-    })
+fn marks_in(stroke: sale.Stroke, is_left: Bool, lots: [Text]) -> List<Mark> {
+  breath = Mark { name: ",", is_left, start: stroke.start, length: stroke.length }
+  :play(chord) = stroke.step else return [breath]
+  chord.lots.sorted().map(lot => {
+    Mark { ..breath, name: lots[lot], is_pale: stroke.holes.has(lot), beats: chord.beats }
   })
+}
+
+// The notes, holes and breaths that the WAV is made from. On each beat, the left hand's are first.
+fn marks_heard(sale: Sale) -> List<Mark> {
+  var marks = List<Mark>()
+  for cue in sale.cues {
+    if cue.event is :heading(_, left) {
+      for stroke in left { marks += marks_in(stroke, true, sale.lots) }
+    }
+
+    if cue.stroke() is some(stroke) { marks += marks_in(stroke, false, sale.lots) }
+  }
+
+  marks.sorted_by(mark => mark.start)
 }
 
 // The tenths of a second in a time such as 12:05.5.
@@ -233,6 +244,61 @@ test "a reader of any score without chords expects what's heard" (lots: LotCount
   check_reading(script_of(lots, said.filter(word => word is not :chord(_, _, _))))
 }
 
+type Touch = (List<u8>, Holds)  // With no lots, it's a breath.
+type Touches = List<Touch> where 1 <= it.size <= 6
+
+fn hand_of(touches: [Touch], names: [Text]) -> Text {
+  touches
+    .map(((picks, holds)) => {
+      struck = Set.of(picks.first_items(4).map(pick => names[Int(pick) % names.size])).keys()
+      if struck.is_empty() { "," } else { "{struck.join(" and ")}{"-".repeat(holds)}" }
+    })
+    .join(" ")
+}
+
+test "a reader can follow both hands of any row, before and after a sale" (
+  lots: LotCount,
+  first: Touches,
+  second: Touches,
+  sold: u8,
+) {
+  names = crates(lots)
+  (one, other) = (hand_of(first, names), hand_of(second, names))
+
+  // The tune has the left hand's beats and more, and either hand may hold while the other moves.
+  sale = "Sold {names[Int(sold) % lots]}"
+  text = "Lots: {names.join(" ")}\n{one} {other} Meanwhile: {other}. {sale}. Going. {one}"
+  check_reading(text)
+  check_lettering(text)
+}
+
+test "names are as large in the fullest chords as in a plain row" {
+  chord = "wardrobe and grandfather_clock and writing_desk and lamp"
+  text = "Lots: {chord}. {chord} {chord} meanwhile {chord}. Sold wardrobe. Going"
+  check_reading(text)
+  check_lettering(text)
+  full = reader.read(svg_of(sale_of(text))).filter(picture => not picture.bays.is_empty())
+  expect full.map(picture => picture.names.size) == [8, 8, 8, 8]
+  expect full.flat_map(picture => picture.spans).filter(span => span.size < 8.0) == []
+}
+
+test "a left hand is drawn as it's played, cut short and with holes only for what's sold" {
+  text = """
+    Lots: wardrobe, bed, clock, chair, lamp
+    lamp - chair clock -
+    Meanwhile, wardrobe bed and clock -
+    Sold, the bed!
+    Going.
+    """
+  marks = reader.read(svg_of(sale_of(text))).flat_map(picture => picture.marks)[6..].list()
+  left = marks.filter(mark => mark.is_left)
+  expect left[..6].map(
+    mark => "{mark.name} {1 + (mark.start - left[0].start) / 14_700} {mark.beats}"
+  ) == ["wardrobe 1 1", "bed 2 2", "clock 2 2", "wardrobe 4 1", "bed 5 1", "clock 5 1"]
+  expect marks.filter(mark => mark.is_pale) == [left[7], left[10]]
+  expect [left[7].name, left[10].name] == ["bed", "bed"]
+}
+
 test "a chord that's held past a frame's edge carries on as dashes, and isn't drawn again" {
   text = "Lots: bed, clock, chair, lamp. Sold clock. lamp and bed and clock and chair - - - - bed"
   check_reading(text)
@@ -253,7 +319,8 @@ test "a reader can follow the fastest row, a very long rest and a sale of over a
       "Lots: bed, lamp. lamp - , bed. Sold.{" Going.".repeat(291)}",
       "Lots: bed, lamp. Sold bed. lamp bed{"-".repeat(100)} lamp{"-".repeat(100)}",
       "Lots: bed. {"bed------- ".repeat(1400)}",
-      "Lots: bed, lamp. lamp and bed - , bed. Sold.{" Going.".repeat(291)}",
+      "Lots: bed, lamp. lamp{"-".repeat(100)} meanwhile bed{"-".repeat(60)} lamp. Sold. Going",
+      "Lots: bed, lamp. lamp and bed - , bed meanwhile bed - ,. Sold.{" Going.".repeat(291)}",
     )
   )
 }

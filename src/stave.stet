@@ -200,13 +200,43 @@ fn draw_stroke(stroke: Stroke, now: Samples, lots: Lots, left: Int) -> List<Html
   drawings
 }
 
-// A bay is an alcove that's open to the floor, with a lintel across all that sounds together.
-fn draw_bay(bay: Bay, lots: Lots, left: Int) -> Html {
-  width = bay.places() * place_width
+fn name_hand(words: Str, slot: Slot) -> Html {
   """
-    <path class="bay" d="M{left} 250V46h{width}V250" fill="none" stroke="#54432f" stroke-width="2"/>
-    <rect x="{left - 1}" y="43" width="{width + 2}" height="5" fill="#54432f"/>
-    {draw_stroke(bay.tune, bay.start, lots, left)}
+    <text class="label" x="{slot.left + slot.width / 2}" y="61" style="font-size: 10px; fill: #1c1510">{words}</text>
+    """
+}
+
+// The left hand stands in a shadow, and its names are in italics.
+fn draw_left_hand(stroke: Stroke, now: Samples, lots: Lots, slot: Slot) -> Html {
+  """
+    <rect class="left-hand" x="{slot.left}" y="52" width="{slot.width}" height="198" fill="#3a2d1f" opacity=".3"/>
+    <g font-style="italic">{draw_stroke(stroke, now, lots, slot.left)}</g>
+    """
+}
+
+// A bay is an alcove that's open to the floor, with a lintel across all that sounds together.
+fn draw_bay(bay: Bay, lots: Lots, slot: Slot) -> Html {
+  tune_places = bays.places_for(bay.tune)
+  under = Slot { left: slot.left, width: slot.width - tune_places * place_width }
+  tune = Slot { left: under.left + under.width, width: slot.width - under.width }
+
+  var parts = List<Html>()
+  if bay.places() > 1 {
+    parts.push("""
+      <text class="label" x="{slot.left + slot.width / 2}" y="49" style="font-size: 10px">together</text>
+      """)
+  }
+
+  if bay.left is some(stroke) {
+    parts.push(draw_left_hand(stroke, bay.start, lots, under))
+    parts.push(name_hand("left hand", under))
+    parts.push(name_hand("tune", tune))
+  }
+
+  """
+    <path class="bay" d="M{slot.left} 250V46h{slot.width}V250" fill="none" stroke="#54432f" stroke-width="2"/>
+    <rect x="{slot.left - 1}" y="40" width="{slot.width + 2}" height="12" fill="#54432f"/>{parts}
+    {draw_stroke(bay.tune, bay.start, lots, tune.left)}
     """
 }
 
@@ -218,8 +248,9 @@ pub fn draw_bays(heading: Heading?, shown: [Bay], lots: Lots) -> Html {
   var drawings = List<Html>(), left = (400 - filled - gap * (shown.size - 1)) / 2
   if heading is some(words) { drawings.push(draw_heading(words)) }
   for bay in shown {
-    drawings.push(draw_bay(bay, lots, left))
-    left += bay.places() * place_width + gap
+    width = bay.places() * place_width
+    drawings.push(draw_bay(bay, lots, Slot { left, width }))
+    left += width + gap
   }
 
   "<use href=\"#room\"/>{rails(lots)}\n{drawings}"
