@@ -282,3 +282,15 @@ test "the sample ends with only the gavel and his door key" {
   )
   expect ending.filter_map(cue => spell(sale, cue)) == ["SOLD:bed", "SOLD", "KEY"]
 }
+
+const waltz: [u8] = embed "../samples/last-waltz.txt"
+
+test "the waltz is in three time, with a left hand under every row, and loses all its furniture" {
+  script = patter.parse(waltz.utf8_lossy())
+  for said in script.calls {
+    :row(tune, left) = said.call else continue
+    expect not left.is_empty() and [tune, left].all(hand => patter.count_beats(hand) % 3 == 0)
+  }
+
+  expect conduct(script).sold.size == script.lots.size
+}
