@@ -66,6 +66,63 @@ test "cards that quote or have no spaces, and names of two words, reach the scor
   })
 }
 
+test "chords and a left hand reach the sound and the score" with scenarios {
+  cut_short = """
+    Lots: wardrobe, bed, clock, chair, lamp
+    lamp - chair clock -
+    Meanwhile, wardrobe bed and clock -
+    Sold, the bed!
+    Going.
+    """
+  fullest = """
+    Lots: wardrobe, bed, sofa, table, chair, clock, kettle, pike and lamp
+    lamp and kettle and pike and clock - , meanwhile: , wardrobe and bed and sofa and clock -
+    "Meanwhile, bed and lamp."
+    Going, sold, the clock, to Ann and Bob! Going.
+    chair - - - - - - - - - - -.
+    # oom-pah-pah
+    MEANWHILE wardrobe bed AND sofa bed and sofa. Going.
+    """
+  (input, notes, holes) = each((cut_short, 21, 2), (fullest, 73, 2))
+  with_tool(() => {
+    expect run_command("-", input: input) == CommandResult {}
+    expect saved("sale.wav").starts_with("RIFF")
+    svg = saved("sale.svg").utf8_lossy()
+    expect (svg.count("<g class=\"note\""), svg.count("<g class=\"hole\"")) == (notes, holes)
+  })
+}
+
+test "a mistake with a chord or the left hand gives its own line, and saves nothing"
+    with scenarios {
+  (input, message) = each(
+    (
+      "Lots: bed, clock, lamp\nbed lamp and clock\nMeanwhile bed\nSold!\nSold, the lamp!\nSold, the clock!\n",
+      "line 6: that lot is sold already",
+    ),
+    (
+      "Lots: bed, lamp\nlamp\nMeanwhile bed\nSold!\nSold!\n",
+      "line 5: say which lot is sold, since no unsold one is in the latest row",
+    ),
+    (
+      "Lots: bed, lamp\nlamp bed\nGoing.\nMeanwhile bed\n",
+      "line 4: \"Meanwhile\" has to follow a row",
+    ),
+    (
+      "Lots: bed, clock, lamp\nlamp and clock - ,\nMeanwhile: , bed - -\n",
+      "line 3: the left hand is longer than its row",
+    ),
+    (
+      "Lots: wardrobe, bed, clock, chair, lamp\nwardrobe and bed and clock and chair -\nMeanwhile wardrobe and bed and clock and chair and lamp\n",
+      "line 3: a chord has at most four lots",
+    ),
+    ("Lots: bed, lamp\nbed and lamp -\nbed - and lamp\n", "line 3: \"and\" has to join two lots"),
+  )
+  with_tool(() => {
+    expect run_command("- --svg score.svg", input: input) == failure(1, message)
+    expect read_file_bytes("score.svg") is none
+  })
+}
+
 test "files that can't be used" with scenarios {
   with_tool(() => {
     expect run_command("x --wav a.wav") == failure(2, "\"x\": no such file or folder")
