@@ -194,3 +194,23 @@ pub spec fn left_hands_for(calls: [Said]) -> [[Act]] {
   left_hands_for(earlier)
     + left_effect(last.call, latest_row(earlier), latest_left(earlier), goings_after(earlier))
 }
+
+spec fn differ_only_in_left(calls: [Said], others: [Said]) -> Bool {
+  calls.size == others.size and every at in 0..calls.size {
+    match (calls[at].call, others[at].call) {
+      (:row(steps, _), :row(other_steps, _)) => steps == other_steps
+      (call, other) => call == other
+    }
+  }
+}
+
+// With any other left hand or none, the tune has the same lengths, and the same lots are sold.
+pub proof fn left_hand_moves_nothing(lots: LotCount, calls: [Said], others: [Said]) {
+  require differ_only_in_left(calls, others)
+  claim acts_for(lots, calls) == acts_for(lots, others)
+  claim latest_row(calls) == latest_row(others) and goings_after(calls) == goings_after(others)
+
+  if not calls.is_empty() {
+    left_hand_moves_nothing(lots, calls[..calls.size - 1], others[..others.size - 1])
+  }
+}

@@ -216,6 +216,20 @@ fn draw_left_hand(stroke: Stroke, now: Samples, lots: Lots, slot: Slot) -> Html 
 
 // A bay is an alcove that's open to the floor, with a lintel across all that sounds together.
 fn draw_bay(bay: Bay, lots: Lots, slot: Slot) -> Html {
+  // Each hand is drawn once, as it is on this beat, and only the left hand is in the shadow.
+  claim draw_left_hand.calls.size == if bay.left is none { 0 } else { 1 }
+  claim draw_stroke.calls.size == 1 + draw_left_hand.calls.size
+  claim before draw_left_hand(stroke, _, _, _) { bay.left == stroke }
+  claim before draw_stroke(stroke, now, list, _) {
+    now == bay.start
+      and list == lots
+      and if draw_stroke.calls.size == 0 and bay.left is some(left) {
+        stroke == left
+      } else {
+        stroke == bay.tune
+      }
+  }
+
   tune_places = bays.places_for(bay.tune)
   under = Slot { left: slot.left, width: slot.width - tune_places * place_width }
   tune = Slot { left: under.left + under.width, width: slot.width - under.width }
