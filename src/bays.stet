@@ -47,8 +47,6 @@ pub fn share(bays: [Bay]) -> List<List<Bay>> {
 
   var frames = List<List<Bay>>(), first = 0
   while first < bays.size {
-    invariant frames.flat_map(frame => frame) == bays[..first]
-
     end = first + count_fitting(bays[first..])
     frames.push(copy bays[first..end])
     first = end

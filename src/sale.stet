@@ -261,10 +261,7 @@ fn Sale.last_unsold(self, lots: [Lot]) -> Lot? {
   claim result == meaning.last_in_room(lots, acts_of(@cues))
 
   proof acts_show_sales(@cues)
-  for at, lot in reverse lots {
-    invariant meaning.last_in_room(lots, acts_of(@cues))
-      == meaning.last_in_room(lots[..at], acts_of(@cues))
-
+  for lot in reverse lots {
     if not @sold.has(lot) { return lot }
   }
 

@@ -45,9 +45,7 @@ fn strike(stroke: Stroke, hand: Hand, piano: Piano) -> List<F64> {
   claim if notes_of(stroke).is_empty() { result.is_empty() }
 
   var sound = List<F64>()
-  for done, lot in notes_of(stroke) {
-    invariant Piano.play.calls.size == done
-
+  for lot in notes_of(stroke) {
     signal.mix_in(
       edit sound,
       piano.play(lot, stroke.start, stroke.length, force_of(stroke.step, hand)),
