@@ -13,3 +13,14 @@ samples=$(((53 + 2808 * 52) * 14700 + 110250))
 [ "$(script 2808 | "$PROGRAM" - --wav - | wc -c)" -eq $((44 + 2 * samples)) ]
 [ "$(script 2808 | "$PROGRAM" - --svg - | grep -c 'class="note"')" -eq $((2809 * 52)) ]
 script 2809 | "$PROGRAM" - --svg - 2>&1 | grep -q 'longer than a WAV can hold'
+
+# The fullest sale: both hands strike four lots on each of 4,400 beats, 292 times over.
+chord='crate1 and crate2 and crate3 and crate4'
+fullest() {
+  echo "Lots: $lots"
+  yes "$chord" | head -n 4400 | tr '\n' ' '
+  echo "meanwhile $chord"
+  yes Going | head -n 291
+}
+
+[ "$(fullest | "$PROGRAM" - --svg - | grep -c 'class="note"')" -eq $((52 + 8 * 4400 * 292)) ]
