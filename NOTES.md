@@ -15,15 +15,16 @@ None.
 9. Nothing inside a title card is ever played, sold or repeated.
 10. However words are broken into lines, none is lost, and none runs into another or out of its frame.
 11. The left hand never moves anything. Without it, the tune, gavels and cards fall at the same times, and the same lots are sold.
-12. No piece hides another, or touches the gavel or its block.
+12. No piece hides another, and none touches the gavel or its block.
 
 ## Other rules
 - A bare "Sold" sells the tune's last unsold lot, as written, also within a chord. It ignores the left hand. A sale is of one lot.
 - A chord has two to four different lots, with "and" between them and nothing else. If the word after "and" could be a lot but isn't listed, the mistake says that there's no such lot.
 - "Meanwhile" comes straight after its row, with only stops and comments between, and a row has one at most. It needs something to play, if only a breath, and no more beats than the row has.
 - The left hand starts with its row and repeats until the row ends, last breaths included. It's cut off there, even in a held note or hole.
-- A chord of any size is about as loud as one note, and gets quieter as its lots go. The left hand is struck half as hard as the tune.
+- A chord of any size is about as loud as one note, and gets quieter as its lots go. The left hand is struck half as hard as the tune. The piano's top notes are faint, so in a very long list the lowest left hand can still measure louder than the highest tune.
 - The score gives every note and hole its own piece, name and time. One that's held past a frame's edge carries on as dashes, and isn't drawn again. A name like "wardrobe" is at least size 8 in the fullest chords.
+- A row with a chord or a left hand is drawn in bays throughout, and a frame takes as many whole bays as fit in eight places. Each lot or breath has a place, also while it's held.
 - Dust sheets have seven shapes, which go by a lot's place in the list. So a lot keeps its own, and only lots that are whole octaves apart share one.
 - "Going" keeps getting faster across a sale. Only a new row goes back to the opening tempo.
 - The printed tempo rises in even steps, and the beat is rounded down to whole samples, so what's heard can be faster by at most a quarter of a percent.
