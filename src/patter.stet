@@ -17,6 +17,8 @@ pub fn Step.beats(self) -> Beats {
 }
 
 pub fn Step.lots(self) -> [Lot] {
+  claim if self is :play(chord) { result == chord.lots } else { result.is_empty() }
+
   if self is :play(chord) { chord.lots } else { [] }
 }
 

@@ -44,6 +44,14 @@ pub data Cue {
 pub data Stroke { start: Samples, length: Samples, step: Step, holes: List<Lot> }
 
 pub fn Cue.stroke(self) -> Stroke? {
+  // The claims on the sound and the score are about strokes, so this ties them to the cues.
+  claim match result {
+    some(stroke) => @event == :step(stroke.step, stroke.holes)
+      and stroke.start == @start
+      and stroke.length == @length
+    none => @event is not :step(_, _)
+  }
+
   :step(step, holes) = @event else return none
   Stroke { start: @start, length: @length, step, holes }
 }

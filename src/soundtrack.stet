@@ -61,6 +61,9 @@ fn sound_of(cue: Cue, piano: Piano, seed: u64) -> List<F64> {
   claim before strike(stroke, hand, _) { cue.stroke() == stroke and hand == :tune }
   claim strike.calls.size == if cue.event is :step(_, _) { 1 } else { 0 }
   claim if cue.event is not :step(_, _) { Piano.play never called }
+  claim if cue.event is :step(step, holes) and step.lots().all(lot => holes.has(lot)) {
+    result.is_empty()
+  }
 
   if cue.stroke() is some(stroke) { return strike(stroke, :tune, piano) }
   var rng = random.stream(seed, cue.start)

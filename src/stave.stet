@@ -130,6 +130,7 @@ fn draw_name(name: Str, is_sold: Bool, x: Int, slot: Slot) -> List<Html> {
 fn draw_cue(cue: Cue, lots: Lots, slot: Slot) -> Html {
   // Each lot of a step is drawn, and nothing else is.
   claim draw_note.calls.size == if cue.event is :step(step, _) { step.lots().size } else { 0 }
+  claim silhouettes.draw.calls.size == draw_note.calls.size
   claim before draw_note(stroke, lot, beats, list, _) {
     cue.stroke() == stroke
       and stroke.step.lots().has(lot)
