@@ -185,6 +185,7 @@ fn Sale.holes_in(self, step: Step) -> List<Lot> {
 }
 
 fn Sale.play_step(edit self, step: Step, beat: Samples) {
+  claim succeeds or fails Refusal.too_long
   claim if succeeds {
     @cues.size == old @cues.size + 1
       and @cues[..old @cues.size] == old @cues
@@ -225,6 +226,8 @@ fn Sale.time_strokes(self, steps: [Step], beat: Samples) -> List<Stroke> {
 }
 
 fn Sale.play(edit self, heading: Heading, row: [Step], left: [Step]) {
+  claim succeeds or fails Refusal.too_long
+
   // After the heading, there's one cue for each step, whatever has been sold.
   spec first = (old @cues).size + 1
   claim if succeeds {
