@@ -4,7 +4,7 @@
 None.
 
 ## Rules that must always hold
-1. Once a lot is sold, its note is never heard again, in any chord or either hand. Until then, it always is. Every other note is struck as long and as hard as it would have been.
+1. Once a lot is sold, its note is never heard again, in any chord or either hand, or under the pedal. Until then, it always is. Every other note is struck as long and as hard as it would have been.
 2. A sold note leaves a rest of exactly its own length, so nothing after it moves.
 3. Score and sound agree: they have the same notes and holes in both hands, in the same order, at the same times.
 4. The lots go from low to high, in the order that he lists them. A lot is the same note in either hand.
@@ -16,6 +16,8 @@ None.
 10. However words are broken into lines, none is lost, and none runs into another or out of its frame.
 11. The left hand never moves anything. Without it, the tune, gavels and cards fall at the same times, and the same lots are sold.
 12. No piece hides another, and none touches the gavel or its block.
+13. The pedal takes no time. With a full stop in its place, the same notes are struck as hard, and they and everything else start at the same times.
+14. A script with no pedal makes the same files as it did before there was one.
 
 ## Other rules
 - A bare "Sold" sells the tune's last unsold lot, as written, also within a chord. It ignores the left hand. A sale is of one lot.
@@ -23,21 +25,26 @@ None.
 - "Meanwhile" comes straight after its row, with only stops and comments between, and a row has one at most. It needs something to play, if only a breath, and no more beats than the row has.
 - The left hand starts with its row and repeats until the row ends, last breaths included. It's cut off there, even in a held note or hole.
 - A chord of any size is about as loud as one note, and gets quieter as its lots go. The left hand is struck half as hard as the tune. The piano's top notes are faint, so in a very long list the lowest left hand can still measure louder than the highest tune.
+- Under the pedal, a note sounds just as if it were held: over notes, holes, breaths, cards, the key and other lots' gavels, and into "The End", where it fades with the echo. A note that's over before `Pedal down` isn't caught.
+- A ringing note is damped in the last twentieth of a second before `Pedal up`, or before he raises the gavel on its lot, and in the last third if it's very short. `Pedal up. Pedal down.` clears the ringing.
+- When either hand strikes a ringing lot again, the old note is damped under the start of the new one. The pedal never shortens a note, so one that the other hand is still holding keeps its written beats. If both hands strike a lot at once, both ring.
+- A change of pedal after a sale comes before his suspicion, and a card after that change still takes the suspicion's place.
+- "Pedal" and its "down" or "up" are on one line, with only spaces between. "Ped." is at the top of a row's frames, and never on a card, a gavel or the key.
 - The score gives every note and hole its own piece, name and time. One that's held past a frame's edge carries on as dashes, and isn't drawn again. A name like "wardrobe" is at least size 8 in the fullest chords.
 - A row with a chord or a left hand is drawn in bays throughout, and a frame takes as many whole bays as fit in eight places. Each lot or breath has a place, also while it's held.
 - Dust sheets have seven shapes, which go by a lot's place in the list. So a lot keeps its own, and only lots that are whole octaves apart share one.
-- "Going" keeps getting faster across a sale. Only a new row goes back to the opening tempo.
+- "Going" keeps getting faster across a sale or a change of pedal. Only a new row goes back to the opening tempo.
 - The printed tempo rises in even steps, and the beat is rounded down to whole samples, so what's heard can be faster by at most a quarter of a percent.
-- A card or the key ends a row, so in `lamp "Oh." bed. Going` only the bed is repeated.
+- A card, the key or the pedal ends a row, so in `lamp "Oh." bed. Going` only the bed is repeated.
 - A script can have 52 lots, which is all that a piano has of the scale. Up to 14 start from the A below middle C, and longer lists start lower.
 - A row can be repeated 291 times running, when a beat is down to a hundredth of a second. A sale can last about 13.5 hours, which is all that a WAV holds. More is refused, even if only the score is wanted.
 - A line ends with LF or CR LF. A lone CR is only a space, and doesn't end a row or a comment.
-- The words of his patter (lots, going, once, twice, sold, gone, to, key, meanwhile) can't be lots. "A", "an", "the" and "and" are skipped in the list.
+- The words of his patter (lots, going, once, twice, sold, gone, to, key, meanwhile, pedal) can't be lots. "A", "an", "the" and "and" are skipped in the list.
 - It's a mistake to sell a lot twice, to say "Going" before any row, or to say a bare "Sold" when the room has lots and the latest row's tune has none of them.
-- Rows, "Going", cards and the key may follow the sale of the house.
+- Rows, "Going", cards, the key and the pedal may follow the sale of the house.
 - A comma at the end of a row is a breath, even in "lamp bed, going" or "lamp bed, meanwhile bed". One that touches the stop or closing quote before it isn't, as in "Going..., going".
 - A sale has to end its sentence, and a buyer's name runs to that end. The stop in Mr., Mrs., Ms., Dr., Rev. or St. doesn't end it.
-- The echo is hushed for 0.3 seconds as he raises the gavel. Between gavels, the echo of unsold notes rings on through holes and breaths.
+- The echo is hushed for 0.3 seconds as he raises the gavel, but unsold notes that the pedal holds aren't. Between gavels, the echo of unsold notes rings on through holes and breaths.
 - A held note has died away after six seconds, but keeps its whole length.
 - A card that opens with ” ends as if it had opened with “. One that isn't closed on its line by its own kind of quote, such as `“Oh."`, is a mistake.
 - The music stops for a title card, for a second plus 40 ms a character, inner quotes included. The seed doesn't choose his words.
