@@ -55,6 +55,12 @@ pub spec fn goings_after(calls: [Said]) -> Int {
   }
 }
 
+// The pedal starts up, and stays as he last put it.
+pub spec fn is_pedal_down(calls: [Said]) -> Bool {
+  last = calls.last() else return false
+  if last.call is :pedal(is_down) { is_down } else { is_pedal_down(calls[..calls.size - 1]) }
+}
+
 // The samples in a beat: there are 180 to the minute, and 20 more for each "Going".
 pub spec fn beat(goings: Int) -> Int { 60 * 44_100 / (180 + 20 * max(goings, 0)) }
 
@@ -104,19 +110,27 @@ pub spec fn effect(call: Call, row: [Step], goings: Int, acts: [Act]) -> [Act] {
     :going => [:going(goings + 1)] + tune(row, beat(goings + 1))
     :sold(some(lot), buyer) => [:gavel(lot, buyer)]
     :sold(none, buyer) => [:gavel(on_offer(row, acts), buyer)]
-    :card(_) => []
+    :card(_) | :pedal(_) => []
     :key => [:key]
   }
 }
 
-// Whether he may say this, given the same facts. A bare "Sold" needs a lot on offer, or an empty
-// room in a house that's still for sale.
-pub spec fn makes_sense(call: Call, row: [Step], goings: Int, acts: [Act], lots: Int) -> Bool {
+// Whether he may say this, given the same facts and the pedal. A bare "Sold" needs a lot on offer,
+// or an empty room in a house that's still for sale.
+pub spec fn makes_sense(
+  call: Call,
+  row: [Step],
+  goings: Int,
+  was_down: Bool,
+  acts: [Act],
+  lots: Int,
+) -> Bool {
   match call {
     :going => not row.is_empty() and goings < 291
     :sold(some(lot), _) => not is_gone(acts, lot)
     :sold(none, _) =>
       on_offer(row, acts) is not none or (count_gone(acts) >= lots and not is_house_gone(acts))
+    :pedal(is_down) => is_down != was_down
     :row(_, _) | :card(_) | :key => true
   }
 }
@@ -141,6 +155,7 @@ pub spec fn all_make_sense(lots: LotCount, calls: [Said]) -> Bool {
       calls[at].call,
       latest_row(calls[..at]),
       goings_after(calls[..at]),
+      is_pedal_down(calls[..at]),
       acts_for(lots, calls[..at]),
       lots,
     )
@@ -183,7 +198,7 @@ pub spec fn left_effect(call: Call, row: [Step], left: [Step], goings: Int) -> [
   match call {
     :row(steps, given) => [under(steps, given, beat(0))]
     :going => [under(row, left, beat(goings + 1))]
-    :sold(_, _) | :card(_) | :key => []
+    :sold(_, _) | :card(_) | :key | :pedal(_) => []
   }
 }
 

@@ -30,6 +30,7 @@ pub type Call =
   | sold(lot: Lot?, buyer: Text)  // The lot is none if he doesn't name one.
   | card(Text)
   | key
+  | pedal(is_down: Bool)
 
 pub data Said { line: Int, call: Call }
 
@@ -44,7 +45,7 @@ pub data Mistake { line: Int, message: Text }
 const articles: List<Text> = ["a", "an", "the"]
 
 const keywords: List<Text> = [
-  "lots", "going", "once", "twice", "sold", "gone", "to", "key", "meanwhile",
+  "lots", "going", "once", "twice", "sold", "gone", "to", "key", "meanwhile", "pedal",
 ]
 
 const honorifics: List<Text> = ["mr", "mrs", "ms", "dr", "rev", "st"]
@@ -183,7 +184,16 @@ fn Line.read_call(edit self, lots: Lots) -> Call {
     return :key
   }
 
+  if @eat_word(["pedal"]) { return @read_pedal() }
   :row(@read_row(lots), [])
+}
+
+// Reads what follows "Pedal".
+fn Line.read_pedal(edit self) -> Call {
+  word = @read_word()
+  if word is not "down" | "up" { fail @mistake("\"Pedal\" needs \"down\" or \"up\"") }
+  _ = @eat_comma()
+  :pedal(word == "down")
 }
 
 // Reads what follows "Meanwhile", and gives it to the row that he has just said.
@@ -201,7 +211,7 @@ fn Line.read_left_hand(edit self, lots: Lots, edit calls: List<Said>) {
 fn Line.read_row(edit self, lots: Lots) -> List<Step> {
   var steps = List<Step>()
   while not @is_sentence_over()
-      and @peek_word() is not "going" | "sold" | "gone" | "key" | "meanwhile" {
+      and @peek_word() is not "going" | "sold" | "gone" | "key" | "meanwhile" | "pedal" {
     if @eat_comma() {
       steps.push(:breathe)
     } else if @peek() is some(next) and is_dash(next) {

@@ -47,6 +47,7 @@ test "'and' needs a lot on each side" {
     "bed meanwhile lamp and",
     "bed and sold",
     "bed and key",
+    "bed and pedal down",
     "bed and \"lamp\"",
     "bed. Going and lamp",
   )
@@ -96,6 +97,33 @@ test "a left hand needs something to play, and no more beats than its row" {
   expect complaint("{said}: , bed and lamp -") == "none"
   expect complaint("{said}: , bed - -") == "3: the left hand is longer than its row"
   expect complaint("{said} - bed") == "3: a dash has to follow the note that it holds"
+}
+
+test "the pedal ends a row or a left hand, and takes a comma" {
+  expect calls("lamp PEDAL DOWN, going, Pedal up bed, pedal Down , , bed") == [
+    row([play(2)]),
+    :pedal(true),
+    :going,
+    :pedal(false),
+    row([play(1), :breathe]),
+    :pedal(true),
+    row([:breathe, play(1)]),
+  ]
+  expect calls("lamp meanwhile bed pedal down") == [:row([play(2)], [play(1)]), :pedal(true)]
+  expect complaint("Lots: bed\nbed\nPedal down.\nMeanwhile, bed")
+    == "4: \"Meanwhile\" has to follow a row"
+}
+
+test "Pedal needs its own word, straight after it" {
+  after =
+    each("", "\ndown", ". Down", ", down", " # down", " bed", " downs", " pedal up", " \"up\"")
+  expect complaint("Lots: bed\nbed pedal{after}") == "2: \"Pedal\" needs \"down\" or \"up\""
+}
+
+test "down and up can be lots, but pedal can't" {
+  expect parse("Lots: down, up\ndown up pedal down up down").calls.map(said => said.call)
+    == [row([play(0), play(1)]), :pedal(true), row([play(1), play(0)])]
+  expect complaint("Lots: bed, pedal") == "1: 'pedal' is part of his patter, so it can't be a lot"
 }
 
 test "commas in the rest of his patter aren't breaths" {
@@ -159,7 +187,7 @@ test "there can be as many lots as the piano has notes" {
 
 const fragments: List<Text> = [
   "bed", "lamp", " ", " ", "\n", ",", "-", ".", "\"", "#", ":", "é", "*", " going ", " sold ",
-  " to ", " the ", " key ", " Mr", " and ", " meanwhile ",
+  " to ", " the ", " key ", " Mr", " and ", " meanwhile ", " pedal ", " down ", " up ",
 ]
 
 test "any jumble of patter is read or refused" (picks: List<u8>, noise: Text) {
@@ -226,6 +254,7 @@ type Sentence =
   | sale(lot: u8?, has_buyer: Bool)
   | aside(Opening, List<Scrap>)
   | door
+  | foot(is_down: Bool)
 
 fn written_row(sounds: [Sound], lots: Int) -> (Text, List<Step>) {
   var words = List<Text>(), steps = List<Step>()
@@ -273,6 +302,7 @@ fn written(sentence: Sentence, lots: Int) -> (Text, Call) {
       ("{first}{words}{last}", :card(words))
     }
     :door => ("Key", :key)
+    :foot(is_down) => (if is_down { "Pedal down" } else { "Pedal up" }, :pedal(is_down))
   }
 }
 
@@ -283,7 +313,7 @@ fn pauses_after(call: Call?) -> List<Text> {
     pauses.extend(["{stop} ", "{stop}, ", "{stop},\n"])
   }
 
-  if call is some(:going | :key | :card(_)) { pauses.extend([", ", ",\n"]) }
+  if call is some(:going | :key | :pedal(_) | :card(_)) { pauses.extend([", ", ",\n"]) }
   pauses
 }
 

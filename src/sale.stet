@@ -33,11 +33,15 @@ pub type Event =
   | key
   | end  // The last echo dies away.
 
+// Saying since when it's been down shows where he lifted it, even if he pressed it straight again.
+pub type Pedal = up | down(since: Samples)
+
 pub data Cue {
   start: Samples,
   length: Samples,
   event: Event,
   sold: Size,  // How many lots are gone when it's over.
+  pedal: Pedal,
 }
 
 // A step as it's performed.
@@ -61,6 +65,7 @@ pub type Sale {
   pub readonly cues: List<Cue> = [],
   pub readonly length: Samples = 0,
   pub readonly sold: List<Lot> = [],  // In the order that they went.
+  pub readonly pedal: Pedal = :up,
 }
   // The cues follow one another with no gap or overlap, from the first sample to the last.
   claim every i in 0..@cues.size { @cues[i].start == end_of(@cues[..i]) }
@@ -148,6 +153,8 @@ table Refusal     | message: Str {
   already_sold    | "that lot is sold already"
   house_sold      | "the house is sold already"
   nothing_offered | "say which lot is sold, since no unsold one is in the latest row"
+  pedal_down      | "the pedal is down already"
+  pedal_up        | "the pedal is up already"
   too_long        | "the sale is longer than a WAV can hold, which is about 13 hours"
 }
 
@@ -174,7 +181,7 @@ fn Sale.add(edit self, length: Int, take event: Event) {
 
   if length > max_samples - @length { fail Refusal.too_long }
   if event is :gavel(some(lot), _) { @sold.push(lot) }
-  @cues.push(Cue { start: @length, length, event, sold: @sold.size })
+  @cues.push(Cue { start: @length, length, event, sold: @sold.size, pedal: @pedal })
   @length += length
 }
 
@@ -314,6 +321,13 @@ fn Sale.sell(edit self, lot: Lot?, buyer: Str) {
   @add(milliseconds(1500), :gavel(lot, buyer))
 }
 
+// The pedal has no cue of its own, so it can't move any other.
+fn Sale.move_pedal(edit self, is_down: Bool) {
+  if is_down and @pedal != :up { fail Refusal.pedal_down }
+  if not is_down and @pedal == :up { fail Refusal.pedal_up }
+  @pedal = if is_down { :down(@length) } else { :up }
+}
+
 fn Sale.show_card(edit self, words: Str) { @add(card_length(words), :card(words)) }
 
 // If the gavel has just fallen on a lot, he may have something to say about it.
@@ -343,7 +357,9 @@ fn Auctioneer.say(edit self, call: Call, edit sale: Sale) {
   }
 
   // He refuses what makes no sense, and nothing else unless the WAV is full.
-  spec makes_sense = meaning.makes_sense(call, old @row, old @goings, earlier, old sale.lots.size)
+  spec was_down = old sale.pedal != :up
+  spec makes_sense =
+    meaning.makes_sense(call, old @row, old @goings, was_down, earlier, old sale.lots.size)
   claim if makes_sense { succeeds or fails Refusal.too_long } else { fails }
 
   // Only a new row replaces the one that he remembers, or slows him down.
@@ -368,6 +384,7 @@ fn Auctioneer.say(edit self, call: Call, edit sale: Sale) {
     :sold(lot, buyer) => sale.sell(lot else sale.lot_on_offer(@row), buyer)
     :card(words) => sale.show_card(words)
     :key => sale.add(milliseconds(3200), :key)
+    :pedal(is_down) => sale.move_pedal(is_down)
   }
 }
 
@@ -404,12 +421,14 @@ pub fn conduct(script: Script) -> Sale uses nothing {
       invariant left_hands_of(sale.cues) == meaning.left_hands_for(script.calls[..done])
       invariant auctioneer.left == meaning.latest_left(script.calls[..done])
       invariant auctioneer.goings == meaning.goings_after(script.calls[..done])
+      invariant (sale.pedal != :up) == meaning.is_pedal_down(script.calls[..done])
       invariant meaning.all_make_sense(script.lots.size, script.calls[..done])
 
       line = said.line
 
-      // A card that's written right after a sale takes the place of his own remark.
-      if said.call is not :card(_) { sale.voice_suspicion() }
+      // A card that's written right after a sale takes the place of his own remark, even if he
+      // moves the pedal in between.
+      if said.call is not :card(_) | :pedal(_) { sale.voice_suspicion() }
       auctioneer.say(said.call, edit sale)
     }
 

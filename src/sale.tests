@@ -250,11 +250,76 @@ test "the left hand agrees with a plain model, and never moves anything" (said: 
   expect silenced == sale_of(alone).cues
 }
 
+test "the pedal starts up, and has to move when he says so" {
+  expect refusal("bed\nPedal up") == (3, "the pedal is up already")
+  expect refusal("Pedal down\nbed. Going. Sold. Key\nPedal down")
+    == (4, "the pedal is down already")
+  expect refusal("Pedal down. Pedal up\nPedal up") == (3, "the pedal is up already")
+  expect refusal("Pedal down. Going") == (2, Refusal.no_row.message)
+}
+
+test "Going keeps getting faster across a change of pedal" {
+  expect heard("lamp pedal down, going, pedal up, going") == "lamp:14700 lamp:13230 lamp:12027"
+}
+
+// Where the pedal is in each cue after the list of lots.
+fn pedals(text: Str) -> List<Pedal> { sale_of(text).cues[5..].map(cue => cue.pedal) }
+
+test "each cue has the pedal as he last put it" {
+  (first, second) = (Pedal.down(5 * 14_700), Pedal.down(5 * 14_700 + 13_230))
+  expect pedals("bed. Pedal down. Going. Pedal up, pedal down. Key. Pedal up")
+    == [:up, :up, first, first, second, :up]
+}
+
+test "a change of pedal after a sale comes before the card, whether it's his own or written" {
+  expect pedals("Pedal down. Sold bed. Pedal up. {each("", "\"Oh.\"")}")
+    == [:down(4 * 14_700), :up, :up]
+}
+
+const sentences: List<Text> = [
+  "bed chair -",
+  "lamp , meanwhile bed",
+  "bed and lamp",
+  "Going",
+  "Sold.",
+  "Sold chair.",
+  "Key",
+  "\"Oh.\"",
+]
+
+// The cues of a script, with no regard to the pedal, or else why it's refused.
+fn timing(text: Str) -> (List<Cue>, Text) {
+  sale = sale_of(text) catch Mistake(mistake) { return ([], mistake.message) }
+  (sale.cues.map(cue => Cue { ..cue, pedal: :up }), "")
+}
+
+type Changes = Int where 0 <= it <= 2
+type Pedaled = List<(u8, Changes)> where it.size <= 12
+
+test "with a full stop in the pedal's place, everything happens at the same time" (said: Pedaled) {
+  var pedaled = "bed chair lamp\n", stopped = "bed chair lamp\n", is_down = false
+  for (pick, changes) in said {
+    sentence = sentences[Int(pick) % sentences.size]
+    pedaled += sentence
+    stopped += sentence
+    for _ in 0..changes {
+      is_down = not is_down
+      pedaled += if is_down { " pedal down" } else { " pedal up" }
+      stopped += "."
+    }
+
+    pedaled += "\n"
+    stopped += "\n"
+    expect timing(pedaled) == timing(stopped)
+  }
+}
+
 fn cards(text: Str) -> List<Text> {
   sale_of(text).cues.filter_map(cue => if cue.event is :card(words) { some(words) } else { none })
 }
 
 test "a title card interrupts after a sale, unless the script has its own" {
+  expect cards("Sold bed. Pedal down. \"Pity.\"") == ["Pity."]
   expect cards("lamp. Sold") == ["Curious. I have one just like it."]
   expect cards("Sold bed. \"Pity.\" Sold chair. lamp") == ["Pity.", "Mine has one short leg, too."]
 }
