@@ -32,6 +32,21 @@ pub fn mix_in(edit sound: List<F64>, other: [F64]) {
   for at, level in other { sound[at] += level }
 }
 
+// What's still to come of all the sounds that have started.
+pub type Mixer { levels: Deque<F64> }
+
+pub fn Mixer.new() -> Mixer { Mixer { levels: Deque() } }
+
+// The sound begins with the next level.
+pub fn Mixer.start(edit self, sound: [F64]) {
+  for at, level in sound {
+    if at < @levels.size { @levels[at] += level } else { @levels.push_back(level) }
+  }
+}
+
+// It's silent once they've all ended.
+pub fn Mixer.next(edit self) -> F64 { @levels.pop_front() else 0.0 }
+
 // A volume that stays at 1, and falls smoothly to 0 as the last `span` samples run out.
 pub fn fade_out(samples_left: Int, span: Int) -> F64 {
   if samples_left >= span { return 1.0 }
@@ -45,4 +60,13 @@ test "a ring has its pitch and its decay" {
   expect sound[25].is_near(1.0, 0.01)
   expect sound[75].is_near(-1.0, 0.03)
   expect sound[22_025].is_near(0.001, 0.0001)
+}
+
+test "a sound carries on under those that start after it" {
+  var mixer = Mixer()
+  mixer.start([1.0, 2.0, 3.0])
+  expect mixer.next() == 1.0
+  mixer.start([10.0])
+  mixer.start([100.0, 200.0, 300.0])
+  expect List.filled_by(4, _ => mixer.next()) == [112.0, 203.0, 300.0, 0.0]
 }

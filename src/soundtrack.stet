@@ -6,7 +6,7 @@ import ./piano { Piano }
 import ./room { Room }
 import ./sale { Cue, Sale, Stroke }
 import ./scale { Lot }
-import ./signal
+import ./signal { Mixer }
 import ./wav
 
 const piece_bytes = 65_536
@@ -74,16 +74,11 @@ fn sound_of(cue: Cue, piano: Piano, seed: u64) -> List<F64> {
   }
 }
 
-// The left hand's strokes under the latest heading, and the sound of the last one that it struck.
-type LeftHand {
-  strokes: List<Stroke> = [],
-  struck: Size = 0,
-  sound: List<F64> = [],
-  since: Int = 0,
-}
+// The left hand's strokes under the latest heading, and how many of them it has struck.
+type LeftHand { strokes: List<Stroke> = [], struck: Size = 0 }
 
-// What it adds to the room at sample `now`. It has to be asked for each sample in turn.
-fn LeftHand.play(edit self, now: Int, piano: Piano) -> F64 {
+// Starts what it plays at sample `now`. It has to be called for each sample in turn.
+fn LeftHand.play(edit self, now: Int, piano: Piano, edit mixer: Mixer) {
   // It strikes its next stroke on the sample that the stroke starts at, and on no other.
   spec next = (old @strokes).get(old @struck)
   claim before strike(stroke, hand, _) { next == stroke and hand == :left }
@@ -91,12 +86,9 @@ fn LeftHand.play(edit self, now: Int, piano: Piano) -> F64 {
   claim @struck == old @struck + strike.calls.size and @strokes == old @strokes
 
   if @strokes.get(@struck) is some(stroke) and stroke.start == now {
-    @sound = strike(stroke, :left, piano)
-    @since = now
+    mixer.start(strike(stroke, :left, piano))
     @struck += 1
   }
-
-  if now - @since < @sound.size { @sound[now - @since] } else { 0.0 }
 }
 
 // Passes the WAV to `add` in pieces, since a long one wouldn't fit in memory.
@@ -110,7 +102,7 @@ pub fn write<E>(sale: Sale, seed: u64, add: fn([u8]) fails E) uses nothing {
     sound_of.calls.size == sale.cues.size and wav.put_sample.calls.size == sale.length
   }
 
-  claim before LeftHand.play(_, now, _) { now == wav.put_sample.calls.size }
+  claim before LeftHand.play(_, now, _, _) { now == wav.put_sample.calls.size }
 
   // The header, the piano and each room are the ones for this sale, as it stands at that cue.
   claim before wav.header(samples) { samples == sale.length }
@@ -125,14 +117,14 @@ pub fn write<E>(sale: Sale, seed: u64, add: fn([u8]) fails E) uses nothing {
   piano = Piano(lots, seed)
   lift = signal.samples(effects.gavel_lift)
   var bytes = wav.header(sale.length), saleroom = Room(room.echo_after(0, lots))
-  var left = LeftHand {}
+  var left = LeftHand {}, mixer = Mixer()
   for done, cue in sale.cues {
     invariant sound_of.calls.size == done
     invariant wav.put_sample.calls.size
       == if done == 0 { 0 } else { sale.cues[done - 1].start + sale.cues[done - 1].length }
 
     if cue.event is :heading(_, strokes) { left = LeftHand { strokes } }
-    sound = sound_of(cue, piano, seed)
+    mixer.start(sound_of(cue, piano, seed))
     for at in 0..cue.length {
       invariant wav.put_sample.calls.size == cue.start + at
 
@@ -148,9 +140,8 @@ pub fn write<E>(sale: Sale, seed: u64, add: fn([u8]) fails E) uses nothing {
         else => 1.0
       }
 
-      right = if at < sound.size { sound[at] } else { 0.0 }
-      played = right + left.play(cue.start + at, piano)
-      wav.put_sample(edit bytes, volume * saleroom.hear(played))
+      left.play(cue.start + at, piano, edit mixer)
+      wav.put_sample(edit bytes, volume * saleroom.hear(mixer.next()))
       if bytes.size >= piece_bytes {
         add(bytes)
         bytes.clear()
