@@ -6,6 +6,13 @@ import ./signal { Ring }
 
 // However long a key is held, its strings are still after this many seconds.
 const sustain = 6.0
+pub const longest_note = signal.samples(sustain)
+
+// The damper takes this many samples, or else the last third of a very short note.
+const longest_damping = signal.samples(0.05)
+
+// The length of a note whose damper starts to fall after this many samples.
+pub fn with_damping(samples: Int) -> Int { samples + min(longest_damping, samples / 2) }
 
 // Each key has three strings, and nobody has tuned them lately.
 const cents_out_of_tune = [-7.0, 0.0, 6.0]
@@ -79,8 +86,8 @@ pub fn Piano.play(self, lot: Lot, start: Int, length: Size, force: F64 = 1.0) ->
   claim result.size <= length
 
   strings = @tones[lot]
-  size = min(length, signal.samples(sustain))
-  damping = min(signal.samples(0.05), size / 3)
+  size = min(length, longest_note)
+  damping = min(longest_damping, size / 3)
   var rng = random.stream(@seed, start)
   touch = force * (0.85 + 0.3 * rng.float())
 

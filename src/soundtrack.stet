@@ -2,6 +2,7 @@
 import random
 import ./effects
 import ./patter { Step }
+import ./pedal { Ahead }
 import ./piano { Piano }
 import ./room { Room }
 import ./sale { Cue, Sale, Stroke }
@@ -31,41 +32,39 @@ table Hand | force: F64 {
 // the chord as it's written, so a sale leaves its other notes as they were.
 fn force_of(step: Step, hand: Hand) -> F64 { hand.force / F64(step.lots().size).sqrt() }
 
-fn strike(stroke: Stroke, hand: Hand, piano: Piano) -> List<F64> {
-  // The piano plays each note's own lot, once and for the whole stroke, and nothing else.
+fn strike(stroke: Stroke, hand: Hand, piano: Piano, ahead: Ahead) -> List<F64> {
+  // The piano plays each note's own lot, once and for as long as it rings, and nothing else.
   claim before Piano.play(_, lot, start, length, force) {
     notes_of(stroke).get(Piano.play.calls.size) == lot
       and start == stroke.start
-      and length == stroke.length
+      and length == pedal.ring_length(stroke, lot, ahead)
       and identical(force, force_of(stroke.step, hand))
   }
 
   claim Piano.play.calls.size == notes_of(stroke).size
-  claim result.size <= stroke.length
+  claim if ahead.cues[0].pedal == :up { result.size <= stroke.length }
   claim if notes_of(stroke).is_empty() { result.is_empty() }
 
   var sound = List<F64>()
   for lot in notes_of(stroke) {
-    signal.mix_in(
-      edit sound,
-      piano.play(lot, stroke.start, stroke.length, force_of(stroke.step, hand)),
-    )
+    length = pedal.ring_length(stroke, lot, ahead)
+    signal.mix_in(edit sound, piano.play(lot, stroke.start, length, force_of(stroke.step, hand)))
   }
 
   sound
 }
 
-// What a cue adds to the room. It may end before the cue does, and the rest is silence.
-fn sound_of(cue: Cue, piano: Piano, seed: u64) -> List<F64> {
+// What a cue adds to the room. It may end before the cue does, or ring on under the pedal.
+fn sound_of(cue: Cue, piano: Piano, seed: u64, ahead: Ahead) -> List<F64> {
   // A step is struck once, and the piano plays for no other cue.
-  claim before strike(stroke, hand, _) { cue.stroke() == stroke and hand == :tune }
+  claim before strike(stroke, hand, _, _) { cue.stroke() == stroke and hand == :tune }
   claim strike.calls.size == if cue.event is :step(_, _) { 1 } else { 0 }
   claim if cue.event is not :step(_, _) { Piano.play never called }
   claim if cue.event is :step(step, holes) and step.lots().all(lot => holes.has(lot)) {
     result.is_empty()
   }
 
-  if cue.stroke() is some(stroke) { return strike(stroke, :tune, piano) }
+  if cue.stroke() is some(stroke) { return strike(stroke, :tune, piano, ahead) }
   var rng = random.stream(seed, cue.start)
   match cue.event {
     :gavel(_, _) => effects.gavel(edit rng)
@@ -77,16 +76,19 @@ fn sound_of(cue: Cue, piano: Piano, seed: u64) -> List<F64> {
 // The left hand's strokes under the latest heading, and how many of them it has struck.
 type LeftHand { strokes: List<Stroke> = [], struck: Size = 0 }
 
-// Starts what it plays at sample `now`. It has to be called for each sample in turn.
-fn LeftHand.play(edit self, now: Int, piano: Piano, edit mixer: Mixer) {
+fn LeftHand.to_come(self) -> [Stroke] { @strokes[@struck..] }
+
+// Starts what it plays at sample `now`, which is in the first of these cues. It has to be called
+// for each sample in turn.
+fn LeftHand.play(edit self, now: Int, piano: Piano, cues: [Cue], edit mixer: Mixer) {
   // It strikes its next stroke on the sample that the stroke starts at, and on no other.
   spec next = (old @strokes).get(old @struck)
-  claim before strike(stroke, hand, _) { next == stroke and hand == :left }
+  claim before strike(stroke, hand, _, _) { next == stroke and hand == :left }
   claim strike.calls.size == if next is some(stroke) and stroke.start == now { 1 } else { 0 }
   claim @struck == old @struck + strike.calls.size and @strokes == old @strokes
 
   if @strokes.get(@struck) is some(stroke) and stroke.start == now {
-    mixer.start(strike(stroke, :left, piano))
+    mixer.start(strike(stroke, :left, piano, Ahead { cues, left: @to_come() }))
     @struck += 1
   }
 }
@@ -94,7 +96,7 @@ fn LeftHand.play(edit self, now: Int, piano: Piano, edit mixer: Mixer) {
 // Passes the WAV to `add` in pieces, since a long one wouldn't fit in memory.
 pub fn write<E>(sale: Sale, seed: u64, add: fn([u8]) fails E) uses nothing {
   // Every cue is sounded, in order, when the WAV has reached the sample that it starts at.
-  claim before sound_of(cue, _, _) {
+  claim before sound_of(cue, _, _, _) {
     sale.cues.get(sound_of.calls.size) == cue and wav.put_sample.calls.size == cue.start
   }
 
@@ -102,7 +104,7 @@ pub fn write<E>(sale: Sale, seed: u64, add: fn([u8]) fails E) uses nothing {
     sound_of.calls.size == sale.cues.size and wav.put_sample.calls.size == sale.length
   }
 
-  claim before LeftHand.play(_, now, _, _) { now == wav.put_sample.calls.size }
+  claim before LeftHand.play(_, now, _, _, _) { now == wav.put_sample.calls.size }
 
   // The header, the piano and each room are the ones for this sale, as it stands at that cue.
   claim before wav.header(samples) { samples == sale.length }
@@ -124,24 +126,27 @@ pub fn write<E>(sale: Sale, seed: u64, add: fn([u8]) fails E) uses nothing {
       == if done == 0 { 0 } else { sale.cues[done - 1].start + sale.cues[done - 1].length }
 
     if cue.event is :heading(_, strokes) { left = LeftHand { strokes } }
-    mixer.start(sound_of(cue, piano, seed))
+    cues = sale.cues[done..]
+    mixer.start(sound_of(cue, piano, seed, Ahead { cues, left: left.to_come() }))
     for at in 0..cue.length {
       invariant wav.put_sample.calls.size == cue.start + at
 
-      // The room is hushed while he raises the gavel, and it lands in a new and emptier one. So not
+      // The echo is hushed while he raises the gavel, and it lands in a new and emptier one. So not
       // even the echo of a note outlives its sale.
       if at == lift and cue.event is :gavel(_, _) {
         saleroom = Room(room.echo_after(cue.sold, lots))
       }
 
-      volume = match cue.event {
-        :gavel(_, _) if at < lift => signal.fade_out(lift - at, lift)
-        :end => signal.fade_out(cue.length - at, cue.length / 2)
-        else => 1.0
+      left.play(cue.start + at, piano, cues, edit mixer)
+      played = mixer.next()
+      heard = saleroom.hear(played)
+      level = match cue.event {
+        :gavel(_, _) if at < lift => played + signal.fade_out(lift - at, lift) * (heard - played)
+        :end => signal.fade_out(cue.length - at, cue.length / 2) * heard
+        else => heard
       }
 
-      left.play(cue.start + at, piano, edit mixer)
-      wav.put_sample(edit bytes, volume * saleroom.hear(mixer.next()))
+      wav.put_sample(edit bytes, level)
       if bytes.size >= piece_bytes {
         add(bytes)
         bytes.clear()

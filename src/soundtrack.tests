@@ -70,13 +70,18 @@ test "every lot of a long list is heard at its own pitch, up the scale from an A
   expect row.map(cue => key_heard(during(levels, cue))) == expected
 }
 
+// With the pedal up, a cue's sound doesn't depend on what follows it.
+fn sound_alone(cue: Cue, piano: Piano) -> List<F64> {
+  sound_of(cue, piano, 1, Ahead { cues: [cue], left: [] })
+}
+
 test "nothing is played in a hole, and each sound fits in its cue" {
   sale = sale_of("{five_lots}Sold bed. lamp bed - lamp. Key")
   piano = Piano(5, 1)
   expect sale.cues.count(cue => is_lone_hole(cue)) == 1
   for cue in sale.cues {
-    expect sound_of(cue, piano, 1).size <= cue.length
-    if is_lone_hole(cue) { expect sound_of(cue, piano, 1).is_empty() }
+    expect sound_alone(cue, piano).size <= cue.length
+    if is_lone_hole(cue) { expect sound_alone(cue, piano).is_empty() }
   }
 }
 
@@ -176,7 +181,7 @@ test "a note is heard to its last beat, however long or quick" {
   piano = Piano(1, 1)
   for cue in sale.cues {
     note = lone_note(cue) else continue
-    sound = sound_of(cue, piano, 1)
+    sound = sound_alone(cue, piano)
     expect sound.size == cue.length
     expect loudness(sound.last_items(cue.length / note.beats)) > 0.003
   }
@@ -195,7 +200,7 @@ test "the echo doesn't fill in a hole, even in a nearly empty room" {
 // What the piano plays for the last step of a sale, before the room has it.
 fn last_sound(sale: Sale) -> List<F64> {
   cue = sale.cues.last_where(cue => cue.event is :step(_, _)) else panic("there are steps")
-  sound_of(cue, Piano(sale.lots.size, 1), 1)
+  sound_alone(cue, Piano(sale.lots.size, 1))
 }
 
 test "a chord of any size is about as loud as one of its notes" {
@@ -264,4 +269,77 @@ test "the fullest chords in both hands don't reach the top of the WAV's range" {
   chord = "wardrobe and bed and clock and chair"
   levels = record(sale_of("{five_lots}Sold lamp. {chord} {chord} meanwhile {chord}"))
   expect levels.all(level => level.abs() < 0.95)
+}
+
+// Whether two scripts make the same WAV, sample for sample.
+fn sound_alike(one: Str, other: Str) -> Bool {
+  record(sale_of("{five_lots}{one}")) == record(sale_of("{five_lots}{other}"))
+}
+
+test "under the pedal a note sounds as if it were held, and is damped as a held note is" {
+  expect sound_alike("Pedal down. lamp , , pedal up. , ,", "lamp - - , ,")
+  expect sound_alike("Pedal down. lamp {", ".repeat(20)}", "lamp{"-".repeat(20)}")
+  expect sound_alike("Pedal down. lamp , meanwhile bed ,. Pedal up", "lamp - meanwhile bed -")
+}
+
+test "the pedal doesn't catch a note that's over, and lifting it for no time clears the ringing" {
+  expect sound_alike("lamp pedal down. , ,", "lamp , ,")
+  expect sound_alike("Pedal down. lamp , pedal up, pedal down. , ,", "lamp - , ,")
+}
+
+// How loud each of the five lots is in this stretch of a cue, from and to a time in seconds.
+fn strengths(levels: [F64], cue: Cue, from: F64, to: F64) -> List<F64> {
+  stretch = during(levels, cue)[signal.samples(from)..signal.samples(to)]
+  five_pitches.map(hertz => strength(stretch, hertz))
+}
+
+test "a broken chord gathers, and hangs under a card, the key or the end" {
+  said = "wardrobe clock lamp , {each("\"Do I hear more?\"", "Key", "")}"
+  (pedaled, plain) = (sale_of("{five_lots}Pedal down. {said}"), sale_of("{five_lots}{said}"))
+  after = plain.cues[12]
+  ringing = strengths(record(pedaled), after, 0.0, 0.2)
+  echo = strengths(record(plain), after, 0.0, 0.2)
+  for lot in [0, 2, 4] {
+    expect ringing[lot] > 0.005 and ringing[lot] > 20.0 * echo[lot]
+  }
+
+  expect record(pedaled).last_items(100).all(level => level.abs() < 0.0001)
+}
+
+test "repeats under the pedal don't pile up, at any tempo or from one hand to the other" {
+  said = each(
+    "lamp ".repeat(16),
+    "lamp{" going".repeat(291)}",
+    "{"lamp , ".repeat(8)} meanwhile: , lamp",
+    "lamp ,. ".repeat(8),
+  )
+  peaks = ["Pedal down", "#"].map(pedal => {
+    sale = sale_of("{five_lots}{pedal}\n{said}")
+    record(sale)[sale.cues[7].start..].map(level => level.abs()).max() else panic("it's empty")
+  })
+
+  expect peaks[0] < 1.4 * peaks[1]
+}
+
+test "a ringing lot is silent from its gavel on, in either hand" {
+  row = each("bed and lamp", "bed meanwhile lamp")
+  (with_lamp, without_lamp) = (row, row.replace("lamp", "chair"))
+  sales = [with_lamp, without_lamp].map(said => {
+    sale_of("{five_lots}Sold chair. Pedal down. {said}. \"Oh.\" Sold lamp. Going")
+  })
+
+  gavel = sales[0].cues.last_where(cue => cue.event is :gavel(_, _)) else panic("there's a gavel")
+  lands = gavel.start + signal.samples(effects.gavel_lift)
+  (played, unplayed) = (record(sales[0]), record(sales[1]))
+  expect played[..lands] != unplayed[..lands]
+  expect played[lands..] == unplayed[lands..]
+}
+
+test "an unsold lot rings on through another's gavel, and isn't hushed with the echo" {
+  gavel = sale_of("{five_lots}Pedal down. lamp. Sold bed").cues[9]
+  ringing = record(sale_of("{five_lots}Pedal down. lamp. Sold bed"))
+  held = record(sale_of("{five_lots}lamp{"-".repeat(9)}"))
+  for (from, to) in [(0.2, 0.3), (1.0, 1.5)] {
+    expect 0.7 < strengths(ringing, gavel, from, to)[4] / strengths(held, gavel, from, to)[4] < 1.4
+  }
 }
