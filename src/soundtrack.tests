@@ -115,12 +115,35 @@ test "each gavel rings on for longer than the last" {
   for i in 1..5 { expect tails[i] > 1.2 * tails[i - 1] }
 }
 
-fn lay(edit track: [F64], stroke: Stroke, weight: F64, piano: Piano) {
+// A plain model of the pedal, which looks through the whole sale for each note.
+fn lasts(stroke: Stroke, lot: Lot, cue: Cue, sale: Sale) -> Int {
+  :down(since) = cue.pedal else return stroke.length
+  var ends: List<Int> = [stroke.start + 7 * 44_100]
+  for other in sale.cues {
+    is_lifted = other.start > stroke.start and other.pedal != :down(since)
+    if is_lifted or (other.event is :gavel(some(sold), _) and sold == lot) {
+      ends.push(other.start)
+    }
+
+    var strokes = List<Stroke>()
+    if other.event is :heading(_, left) { strokes = left }
+    if other.stroke() is some(own) { strokes.push(own) }
+    for again in strokes {
+      gap = again.start - stroke.start
+      if gap > 0 and again.step.lots().has(lot) { ends.push(again.start + min(2205, gap / 2)) }
+    }
+  }
+
+  max(stroke.length, ends.sorted()[0] - stroke.start)
+}
+
+fn lay(edit track: [F64], stroke: Stroke, weight: F64, piano: Piano, cue: Cue, sale: Sale) {
   :play(chord) = stroke.step else return
   for lot in 0..52 {
     if not chord.lots.has(lot) or stroke.holes.has(lot) { continue }
     force = weight / F64(chord.lots.size).sqrt()
-    for at, level in piano.play(lot, stroke.start, stroke.length, force) {
+    sound = piano.play(lot, stroke.start, lasts(stroke, lot, cue, sale), force)
+    for at, level in sound.first_items(track.size - stroke.start) {
       track[stroke.start + at] += level
     }
   }
@@ -131,12 +154,13 @@ fn mix(sale: Sale, seed: u64) -> List<F64> {
   piano = Piano(sale.lots.size, seed)
   lift = signal.samples(0.3)
   var track = List.filled(sale.length, 0.0), volumes = List.filled(sale.length, 1.0)
+  var hushes = List.filled(sale.length, 0.0)
   var gone_from = Map.of_pairs([(0, 0)]), gone = 0
   for cue in sale.cues {
     var rng = random.stream(seed, cue.start), sound = List<F64>()
-    if cue.stroke() is some(stroke) { lay(edit track, stroke, 1.0, piano) }
+    if cue.stroke() is some(stroke) { lay(edit track, stroke, 1.0, piano, cue, sale) }
     if cue.event is :heading(_, left) {
-      for stroke in left { lay(edit track, stroke, 0.5, piano) }
+      for stroke in left { lay(edit track, stroke, 0.5, piano, cue, sale) }
     }
 
     if cue.event is :key { sound = effects.door_key(edit rng) }
@@ -144,7 +168,9 @@ fn mix(sale: Sale, seed: u64) -> List<F64> {
       sound = effects.gavel(edit rng)
       if lot is not none { gone += 1 }
       gone_from[cue.start + lift] = gone
-      for at in 0..lift { volumes[cue.start + at] = signal.fade_out(lift - at, lift) }
+      for at in 0..lift {
+        hushes[cue.start + at] = 1.0 - signal.fade_out(lift - at, lift)
+      }
     }
 
     for at, level in sound { track[cue.start + at] += level }
@@ -156,7 +182,8 @@ fn mix(sale: Sale, seed: u64) -> List<F64> {
   var bytes = List<u8>(), saleroom = Room(room.echo_after(0, sale.lots.size))
   for at, level in track {
     if gone_from.get(at) is some(sold) { saleroom = Room(room.echo_after(sold, sale.lots.size)) }
-    wav.put_sample(edit bytes, volumes[at] * saleroom.hear(level))
+    heard = saleroom.hear(level)
+    wav.put_sample(edit bytes, volumes[at] * (heard - hushes[at] * (heard - level)))
   }
 
   levels_in(bytes)
@@ -341,5 +368,77 @@ test "an unsold lot rings on through another's gavel, and isn't hushed with the 
   held = record(sale_of("{five_lots}lamp{"-".repeat(9)}"))
   for (from, to) in [(0.2, 0.3), (1.0, 1.5)] {
     expect 0.7 < strengths(ringing, gavel, from, to)[4] / strengths(held, gavel, from, to)[4] < 1.4
+  }
+}
+
+fn check_mix(text: Str) {
+  sale = sale_of(text)
+  (levels, expected) = (record(sale, 5), mix(sale, 5))
+  expect levels.size == expected.size
+  expect sale.cues.filter(cue => during(levels, cue) != during(expected, cue)) == []
+}
+
+test "the pedal agrees with the plain mix, in both hands and at any tempo" {
+  set_time_limit(120s)
+  check_mix(
+    five_lots + each(
+      "Pedal down. lamp - - - , meanwhile: bed lamp ,. \"Oh.\" , , meanwhile: , lamp",
+      "Pedal down. lamp and bed , , meanwhile lamp - ,. Key. lamp. Sold bed. Sold. Going",
+      "Pedal down. bed. lamp , meanwhile: , bed. Pedal up. Going. Pedal down. Going",
+      "Pedal down. lamp , bed meanwhile bed.{" Going. Going. Pedal up, pedal down.".repeat(145)}",
+    )
+  )
+}
+
+const sentences: List<Text> = [
+  "bed",
+  "lamp -",
+  "bed and lamp ,",
+  ",",
+  "lamp - - meanwhile bed lamp",
+  ", , meanwhile: , bed",
+  "Going",
+  "\"Oh.\"",
+  "Key",
+  "Sold",
+  "Pedal",
+  "Pedal",
+]
+
+type Picks = List<u8> where it.size <= 24
+
+// Any script of those sentences that he can get through.
+fn script_of(picks: [u8]) -> Text {
+  var text = "Lots: bed, lamp. Pedal down. lamp\n", is_down = true
+  var unsold: List<Text> = ["bed", "lamp"]
+  for pick in picks {
+    var sentence = sentences[Int(pick) % sentences.size]
+    if sentence == "Sold" { sentence = "Sold {unsold.pop() else continue}" }
+    if sentence == "Pedal" {
+      is_down = not is_down
+      sentence = if is_down { "Pedal down" } else { "Pedal up" }
+    }
+
+    text += "{sentence}\n"
+  }
+
+  text
+}
+
+test "every note rings for as long as the plain model says" (picks: Picks) {
+  sale = sale_of(script_of(picks))
+  var left = List<Stroke>()
+  for at, cue in sale.cues {
+    if cue.event is :heading(_, strokes) { left = copy strokes }
+    tune = cue.stroke() else continue
+    left.retain(stroke => stroke.start >= cue.start)
+    for stroke in [tune] + left.filter(stroke => stroke.start < cue.start + cue.length) {
+      for lot in notes_of(stroke) {
+        rings = pedal.ring_length(stroke, lot, Ahead { cues: sale.cues[at..], left })
+
+        // Any note has died away after six seconds.
+        expect min(rings, 6 * 44_100) == min(lasts(stroke, lot, cue, sale), 6 * 44_100)
+      }
+    }
   }
 }
