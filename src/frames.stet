@@ -6,7 +6,13 @@ import ./sale { Cue, Heading }
 pub data Shot { first: Size, end: Size }
 
 // A shot is one frame, unless it's a row that needs bays. That runs on for as many as it fills.
-pub type Frame = whole(Shot) | beats(heading: Heading?, List<Bay>)
+pub type Frame = whole(Shot) | beats(row: Shot, heading: Heading?, List<Bay>)
+
+pub fn Frame.shot(self) -> Shot {
+  match self {
+    :whole(shot) | :beats(shot, _, _) => shot
+  }
+}
 
 // A frame has more only if they're all one note's.
 pub const max_beats = 8
@@ -112,7 +118,7 @@ pub fn of(shot: Shot, cues: [Cue]) -> List<Frame> {
 
   var frames = List<Frame>()
   for shown in take bays.share(bays.of(row, left)) {
-    frames.push(:beats(if frames.is_empty() { heading } else { none }, shown))
+    frames.push(:beats(shot, if frames.is_empty() { heading } else { none }, shown))
   }
 
   frames

@@ -54,6 +54,8 @@ pub data Picture {
   holds: List<Hold> = [],
   rails: List<Int> = [],  // Their heights.
   rings: Int = 0,
+  pedals: List<Area> = [],    // Where it's marked "Ped.".
+  headings: List<Area> = [],  // Where its heading and its tempo are.
   spans: List<Span> = [],
   names: List<List<Span>> = [],  // The lines under each piece of a tune.
 }
@@ -109,6 +111,15 @@ fn letter_width(c: Char) -> Int {
     '\u{3000}'..='\u{9fff}' => 1000  // Japanese is set in squares.
     else => 500                      // That's a digit's width, and a fair guess for the rest.
   }
+}
+
+// The room that a line along the top of a frame takes up, if this much of it is before its anchor.
+// It allows a fifth more, for a broader font.
+fn area_of(tag: Str, size: F64, before: F64) -> Area {
+  [x, y] = numbers("{attribute(tag, "x")} {attribute(tag, "y")}") else panic("it has no place")
+  width = 1.2 * size * F64((tag.cut('>').1 else "").char_list().sum(letter_width)) / 1000.0
+  left = x - before * width
+  Area { left, right: left + width, top: y - 0.9 * size, bottom: y + 0.22 * size }
 }
 
 // How many whole dashes a dashed line has room for.
@@ -224,6 +235,8 @@ fn Reader.look(edit self, tag: Str, edit picture: Picture) {
     }
   }
 
+  if class == "heading" { picture.headings.push(area_of(tag, 22.0, 0.0)) }
+  if class == "tempo" { picture.headings.push(area_of(tag, 13.0, 1.0)) }
   if attribute(tag, "href").cut_last('-') is (shape, some(look)) {
     (x, y) = translation(tag)
     scale = numbers(between(tag, "scale(", ")"))[0]
@@ -263,6 +276,9 @@ fn Reader.look(edit self, tag: Str, edit picture: Picture) {
     @count(edit picture, words, false, integer(attribute(tag, "x")))
   } else if class == "tempo" {
     @set_tempo(integer(words.trim_suffix(" to the minute")))
+  } else if class == "pedal" {
+    expect words == "Ped."
+    picture.pedals.push(area_of(tag, numbers(between(tag, "font-size: ", "px"))[0], 0.5))
   } else if class == "edge" {
     picture.edge = words
   } else if class == "rail" {

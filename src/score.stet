@@ -37,11 +37,18 @@ fn draw_shot(sale: Sale, shot: Shot) -> Html {
   }
 }
 
+// Whether this cue is part of a row that's played with the pedal down.
+fn is_pedaled(cue: Cue) -> Bool {
+  cue.event is :heading(_, _) | :step(_, _) and cue.pedal != :up
+}
+
 fn draw_frame(sale: Sale, frame: Frame, column: Int, edit rng: Rng) -> Html {
-  (start, picture) = match frame {
+  var (start, picture) = match frame {
     :whole(shot) => (sale.cues[shot.first].start, draw_shot(sale, shot))
-    :beats(heading, bays) => (bays[0].start, stave.draw_bays(heading, bays, sale.lots))
+    :beats(_, heading, bays) => (bays[0].start, stave.draw_bays(heading, bays, sale.lots))
   }
+
+  if is_pedaled(sale.cues[frame.shot().first]) { picture = "{picture}{stave.draw_pedal()}" }
 
   """
     <g transform="translate({column * frame_pitch + 8} 40)">

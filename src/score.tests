@@ -166,6 +166,14 @@ fn check_reading(text: Str) {
     expect is_rising([0] + picture.columns + [400])
     expect tenths_in(picture.edge) == picture.start / 4410
 
+    // A row's frames are marked if it's played with the pedal down. The lintels start at 40.
+    playing = sale.cues[sale.cues.partition_point(cue => cue.start <= picture.start) - 1]
+    expect picture.pedals.size == if picture.scene == "" and playing.pedal != :up { 1 } else { 0 }
+    for mark in picture.pedals {
+      others = picture.headings + picture.pieces.map(piece => piece.area())
+      expect 0.0 < mark.top and mark.bottom < 40.0 and not others.any(area => area.touches(mark))
+    }
+
     // In bays, each piece and dash has a place to itself, and the pieces are clear of the lintel.
     if not picture.bays.is_empty() {
       for i in 1..picture.columns.size { expect picture.columns[i] - picture.columns[i - 1] >= 46 }
@@ -208,6 +216,7 @@ type Word =
   | sold(lot: u8)
   | card
   | key
+  | pedal
 
 // So few words can't reach the limits on "Going" or on a sale's length, which would be refused.
 type Words = List<Word> where it.size <= 64
@@ -215,7 +224,7 @@ type Words = List<Word> where it.size <= 64
 // Any script that he can get through.
 fn script_of(lots: LotCount, said: [Word]) -> Text {
   names = crates(lots)
-  var text = "Lots: {names.join(" ")}\ncrate0", gone = Set<Int>()
+  var text = "Lots: {names.join(" ")}\ncrate0", gone = Set<Int>(), is_down = false
   for word in said {
     match word {
       :play(lot, holds) => text += " {names[Int(lot) % lots]}{"-".repeat(holds)}"
@@ -229,6 +238,10 @@ fn script_of(lots: LotCount, said: [Word]) -> Text {
       :sold(lot) => if gone.add(Int(lot) % lots) { text += " Sold {names[Int(lot) % lots]}." }
       :card => text += " \"Hm.\""
       :key => text += " Key."
+      :pedal => {
+        is_down = not is_down
+        text += if is_down { " Pedal down." } else { " Pedal up." }
+      }
     }
   }
 
@@ -305,6 +318,27 @@ test "a chord that's held past a frame's edge carries on as dashes, and isn't dr
   pictures = reader.read(svg_of(sale_of(text))).filter(picture => not picture.bays.is_empty())
   expect pictures.map(picture => (picture.pieces.size, picture.holds.size))
     == [(4, 4), (0, 8), (1, 4)]
+}
+
+test "every frame of a pedaled row is marked, and nothing else is" {
+  rows = "{"bed ".repeat(12)}. \"Oh.\" bed and lamp {"-".repeat(8)}. Sold lamp. Key. lamp. ,"
+  text = "Lots: bed, lamp. bed pedal down. {rows} pedal up. Going"
+  check_reading(text)
+  expect reader.read(svg_of(sale_of(text)))
+      .map(picture => "{picture.scene}:{"Ped.".repeat(picture.pedals.size)}")
+      .join(" ")
+    == ": : :Ped. :Ped. card: :Ped. :Ped. :Ped. gavel: card: key: :Ped. :Ped. : end:"
+}
+
+test "the mark is clear of the highest piece and the longest heading" {
+  row = each("crate51 ".repeat(5), "crate51 and crate50 - meanwhile crate51")
+  check_reading("Lots: {crates(52).join(" ")}. Pedal down. {row}.{" Going.".repeat(291)}")
+}
+
+test "but for its marks, the score is the same without the pedal" (lots: LotCount, said: Words) {
+  text = script_of(lots, said)
+  stopped = text.replace(" Pedal down.", ".").replace(" Pedal up.", ".")
+  expect svg_of(sale_of(text)).replace(stave.draw_pedal().xml(), "") == svg_of(sale_of(stopped))
 }
 
 test "a reader can follow a list of any length, before and after it's sold" {

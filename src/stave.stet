@@ -51,6 +51,14 @@ fn draw_tempo(goings: sale.Goings) -> Html {
   "<text class=\"tempo\" x=\"378\" y=\"32\">{sale.beats_per_minute(goings)} to the minute</text>"
 }
 
+// The mark is between the heading and the tempo, above the tallest piece and the lintels. Its style
+// isn't in film.svg, which would change the scores that have no pedal.
+pub fn draw_pedal() -> Html {
+  """
+    <text class="pedal" x="200" y="32" style="font-size: 20px; font-style: italic; font-weight: bold; fill: #1c1510">Ped.</text>
+    """
+}
+
 // The part of the wall that a note or a breath has to itself.
 data Slot { left: Int, width: Int }
 
