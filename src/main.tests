@@ -1,5 +1,6 @@
 // These tests run the real main on a simulated machine.
 import server/scenarios { CommandResult, read_file, read_file_bytes, run_command, write_file }
+import ./reader
 
 const script = "Lots: bed, lamp.\nlamp bed\n"
 
@@ -120,6 +121,64 @@ test "a mistake with a chord or the left hand gives its own line, and saves noth
   with_tool(() => {
     expect run_command("- --svg score.svg", input: input) == failure(1, message)
     expect read_file_bytes("score.svg") is none
+  })
+}
+
+test "the pedal reaches the sound and the score" with scenarios {
+  hanging = """
+    Lots: wardrobe, bed, clock, chair, lamp
+    Pedal down.
+    wardrobe clock lamp ,
+    "Do I hear more?"
+    Pedal up.
+    wardrobe clock lamp ,
+    """
+  going = """
+    Lots: wardrobe, bed, clock, chair, lamp
+    bed and lamp - clock chair
+    Meanwhile, wardrobe bed
+    PEDAL DOWN, going, going.
+    """
+  as_lots = """
+    Lots: down, up
+    down up pedal down up down
+    "Pedal down."
+    Pedal up, key.
+    """
+
+  // Each frame that's marked, and the samples in its first beat.
+  (input, marked) =
+    each((hanging, "1:14700"), (going, "3:13230 4:13230 5:12027 6:12027"), (as_lots, "2:14700"))
+  with_tool(() => {
+    expect run_command("-", input: input) == CommandResult {}
+    expect saved("sale.wav").starts_with("RIFF")
+    var found = List<Text>()
+    for at, picture in reader.read(saved("sale.svg").utf8_lossy()) {
+      if not picture.pedals.is_empty() { found.push("{at}:{picture.marks[0].length}") }
+    }
+
+    expect found.join(" ") == marked
+  })
+}
+
+test "a mistake with the pedal gives its own line, and saves nothing" with scenarios {
+  lots = "Lots: wardrobe, bed, clock, chair, lamp\n"
+  (input, message): (Text, Text) = each(
+    ("{lots}Pedal down.\nbed lamp. Going.\nPedal down.\n", "line 4: the pedal is down already"),
+    ("{lots}bed lamp\nPedal up.\n", "line 3: the pedal is up already"),
+    ("{lots}bed lamp\nPedal\ndown\n", "line 3: \"Pedal\" needs \"down\" or \"up\""),
+    (
+      "{lots}bed lamp\nPedal down.\nMeanwhile, wardrobe\n",
+      "line 4: \"Meanwhile\" has to follow a row",
+    ),
+    (
+      "Lots: bed, pedal, lamp\nbed lamp\n",
+      "line 1: 'pedal' is part of his patter, so it can't be a lot",
+    ),
+  )
+  with_tool(() => {
+    expect run_command("-", input: input) == failure(1, message)
+    expect read_file_bytes("sale.wav") is none and read_file_bytes("sale.svg") is none
   })
 }
 
