@@ -229,3 +229,40 @@ pub proof fn left_hand_moves_nothing(lots: LotCount, calls: [Said], others: [Sai
     left_hand_moves_nothing(lots, calls[..calls.size - 1], others[..others.size - 1])
   }
 }
+
+pub spec fn pedal_of(cue: Cue) -> [Bool] {
+  if cue.event is :step(_, _) { [cue.pedal != :up] } else { [] }
+}
+
+// Whether the pedal is down for each step of the tune.
+pub spec fn pedaling_of(cues: [Cue]) -> [Bool] { cues.flat_map(pedal_of) }
+
+pub spec fn pedaled(row: [Step], is_down: Bool) -> [Bool] { row.map(_ => is_down) }
+
+// "Going" uses the pedal as it is then, and not as it was for its row.
+pub spec fn pedal_effect(call: Call, row: [Step], is_down: Bool) -> [Bool] {
+  match call {
+    :row(steps, _) => pedaled(steps, is_down)
+    :going => pedaled(row, is_down)
+    :sold(_, _) | :card(_) | :key | :pedal(_) => []
+  }
+}
+
+pub spec fn pedaling_for(lots: LotCount, calls: [Said]) -> [Bool] {
+  last = calls.last() else return pedaled(listing(lots), false)
+  earlier = calls[..calls.size - 1]
+  pedaling_for(lots, earlier) + pedal_effect(last.call, latest_row(earlier), is_pedal_down(earlier))
+}
+
+spec fn without_pedal(calls: [Said]) -> [Said] { calls.filter(said => said.call is not :pedal(_)) }
+
+// Without the pedal, both hands have the same steps and lengths, and the same lots are sold.
+pub proof fn pedal_moves_nothing(lots: LotCount, calls: [Said]) {
+  spec others = without_pedal(calls)
+  claim acts_for(lots, calls) == acts_for(lots, others)
+  claim left_hands_for(calls) == left_hands_for(others)
+  claim latest_row(calls) == latest_row(others) and latest_left(calls) == latest_left(others)
+  claim goings_after(calls) == goings_after(others)
+
+  if not calls.is_empty() { pedal_moves_nothing(lots, calls[..calls.size - 1]) }
+}

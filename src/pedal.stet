@@ -6,7 +6,7 @@ import ./scale { Lot }
 
 // What's still to come as a note is struck: the cues from the one that it's struck in, and the rest
 // of the left hand's strokes under that row.
-pub data Ahead { cues: [Cue], left: [Stroke] }
+pub data Ahead { cues: [Cue], left: [Stroke] } where not cues.is_empty()
 
 // When one of these strokes next strikes the lot, or else `limit` if that comes first.
 fn next_in_hand(strokes: [Stroke], lot: Lot, since: Int, limit: Int) -> Int {
@@ -33,8 +33,19 @@ fn next_strike(ahead: Ahead, lot: Lot, since: Int, limit: Int) -> Int {
   next
 }
 
+// Whether `end` is no later than any change of pedal among these cues, or any gavel for the lot.
+spec fn is_stopped_in_time(cues: [Cue], lot: Lot, end: Int) -> Bool {
+  every cue in cues {
+    if cue.pedal != cues[0].pedal or (cue.event is :gavel(some(sold), _) and sold == lot) {
+      end <= cue.start
+    }
+  }
+}
+
 // When he lifts the pedal or raises the gavel on the lot, or else `limit` if that comes first.
 fn next_damper(cues: [Cue], lot: Lot, limit: Int) -> Int {
+  claim if sale.are_in_order(cues) { is_stopped_in_time(cues, lot, result) }
+
   for cue in cues {
     if cue.start >= limit { break }
     if cue.pedal != cues[0].pedal or (cue.event is :gavel(sold, _) and sold == lot) {
@@ -47,6 +58,15 @@ fn next_damper(cues: [Cue], lot: Lot, limit: Int) -> Int {
 
 // The samples until one of a stroke's notes has been damped, or has died away.
 pub fn ring_length(stroke: Stroke, lot: Lot, ahead: Ahead) -> Size {
+  // The pedal never shortens a note, and only lengthens one that's struck while it's down.
+  claim result >= stroke.length
+  claim if ahead.cues[0].pedal == :up { result == stroke.length }
+
+  // It never carries a note past "Pedal up", or into the gavel that sells its lot.
+  claim if result > stroke.length and sale.are_in_order(ahead.cues) {
+    is_stopped_in_time(ahead.cues, lot, stroke.start + result)
+  }
+
   if ahead.cues[0].pedal == :up { return stroke.length }
   alone = next_strike(ahead, lot, stroke.start, stroke.start + piano.longest_note) - stroke.start
 

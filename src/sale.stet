@@ -1,7 +1,7 @@
 // Conducts the sale that a script describes. The result is one list of timed cues, which is all
 // that the sound and the score are made from.
 import ./left_hand
-import ./meaning { acts_of, left_hands_of }
+import ./meaning { acts_of, left_hands_of, pedaling_of }
 import ./patter { Call, Chord, Lots, Mistake, Script, Step }
 import ./scale { Lot }
 import ./suspicions
@@ -70,6 +70,7 @@ pub type Sale {
   // The cues follow one another with no gap or overlap, from the first sample to the last.
   claim every i in 0..@cues.size { @cues[i].start == end_of(@cues[..i]) }
   claim @length == end_of(@cues)
+  claim are_in_order(@cues) and every cue in @cues { cue.start <= @length }
 
   // The left hand starts with its row, and its strokes follow one another too.
   claim every cue in @cues {
@@ -97,6 +98,12 @@ pub type Sale {
 spec fn end_of(cues: [Cue]) -> Int {
   last = cues.last() else return 0
   last.start + last.length
+}
+
+pub spec fn are_in_order(cues: [Cue]) -> Bool {
+  every later in 0..cues.size {
+    every earlier in 0..later { cues[earlier].start <= cues[later].start }
+  }
 }
 
 spec fn end_from(start: Int, strokes: [Stroke]) -> Int {
@@ -202,6 +209,7 @@ fn Sale.play_step(edit self, step: Step, beat: Samples) {
   claim if succeeds {
     acts_of(@cues) == acts_of(old @cues) + [meaning.timed(step, beat)]
       and left_hands_of(@cues) == left_hands_of(old @cues)
+      and pedaling_of(@cues) == pedaling_of(old @cues) + [@pedal != :up]
   }
 
   length = step.beats().checked_mul(beat) else fail Refusal.too_long
@@ -251,6 +259,9 @@ fn Sale.play(edit self, heading: Heading, row: [Step], left: [Step]) {
   spec left_hands =
     left_hands_of(old @cues) + [meaning.under(row, left, beat_length(heading.goings()))]
   claim if succeeds { left_hands_of(@cues) == left_hands }
+  claim if succeeds {
+    pedaling_of(@cues) == pedaling_of(old @cues) + meaning.pedaled(row, @pedal != :up)
+  }
 
   beat = beat_length(heading.goings())
   @add(0, :heading(heading, @time_strokes(left_hand.under(row, left), beat)))
@@ -258,6 +269,8 @@ fn Sale.play(edit self, heading: Heading, row: [Step], left: [Step]) {
     invariant @cues.size == first + done
     invariant acts_of(@cues) == opening + meaning.tune(row[..done], beat)
     invariant left_hands_of(@cues) == left_hands
+    invariant pedaling_of(@cues)
+      == pedaling_of(old @cues) + meaning.pedaled(row[..done], @pedal != :up)
 
     @play_step(step, beat)
   }
@@ -269,6 +282,8 @@ fn Sale.list_lots(edit self) {
   claim if succeeds {
     acts_of(@cues) == acts_of(old @cues) + meaning.acts_for(@lots.size, [])
       and left_hands_of(@cues) == left_hands_of(old @cues) + meaning.left_hands_for([])
+      and pedaling_of(@cues)
+        == pedaling_of(old @cues) + meaning.pedaled(meaning.listing(@lots.size), @pedal != :up)
   }
 
   row = List.filled_by(@lots.size, lot => Step.play(Chord { lots: [lot], beats: 1 }))
@@ -313,6 +328,7 @@ fn Sale.sell(edit self, lot: Lot?, buyer: Str) {
   }
 
   claim if succeeds { acts_of(@cues) == acts_of(old @cues) + [:gavel(lot, buyer)] }
+  claim pedaling_of(@cues) == pedaling_of(old @cues)
   claim left_hands_of(@cues) == left_hands_of(old @cues)
 
   proof acts_show_sales(@cues)
@@ -334,6 +350,7 @@ fn Sale.show_card(edit self, words: Str) { @add(card_length(words), :card(words)
 fn Sale.voice_suspicion(edit self) {
   claim succeeds or fails Refusal.too_long
   claim if succeeds { acts_of(@cues) == acts_of(old @cues) }
+  claim pedaling_of(@cues) == pedaling_of(old @cues) and @pedal == old @pedal
   claim left_hands_of(@cues) == left_hands_of(old @cues)
 
   some(Cue { event: :gavel(some(lot), _), .. }) = @cues.last() else return
@@ -356,8 +373,22 @@ fn Auctioneer.say(edit self, call: Call, edit sale: Sale) {
       == left_hands_of(old sale.cues) + meaning.left_effect(call, old @row, old @left, old @goings)
   }
 
-  // He refuses what makes no sense, and nothing else unless the WAV is full.
+  // Rows are played with the pedal as it is. Only "Pedal" moves it, and that takes no time.
   spec was_down = old sale.pedal != :up
+  claim if succeeds {
+    pedaling_of(sale.cues)
+      == pedaling_of(old sale.cues) + meaning.pedal_effect(call, old @row, was_down)
+  }
+
+  claim if succeeds {
+    if call is :pedal(is_down) {
+      (sale.pedal != :up) == is_down and sale.cues == old sale.cues
+    } else {
+      sale.pedal == old sale.pedal
+    }
+  }
+
+  // He refuses what makes no sense, and nothing else unless the WAV is full.
   spec makes_sense =
     meaning.makes_sense(call, old @row, old @goings, was_down, earlier, old sale.lots.size)
   claim if makes_sense { succeeds or fails Refusal.too_long } else { fails }
@@ -400,6 +431,11 @@ pub fn conduct(script: Script) -> Sale uses nothing {
     left_hands_of(result.cues) == meaning.left_hands_for(script.calls)
   }
 
+  // Each step has the pedal as he last put it.
+  claim if succeeds {
+    pedaling_of(result.cues) == meaning.pedaling_for(script.lots.size, script.calls)
+  }
+
   // Each "Going" has a shorter beat than the time before.
   claim if succeeds {
     every at in 0..script.calls.size { meaning.speeds_up(script.calls[..at + 1]) }
@@ -422,6 +458,8 @@ pub fn conduct(script: Script) -> Sale uses nothing {
       invariant auctioneer.left == meaning.latest_left(script.calls[..done])
       invariant auctioneer.goings == meaning.goings_after(script.calls[..done])
       invariant (sale.pedal != :up) == meaning.is_pedal_down(script.calls[..done])
+      invariant pedaling_of(sale.cues)
+        == meaning.pedaling_for(script.lots.size, script.calls[..done])
       invariant meaning.all_make_sense(script.lots.size, script.calls[..done])
 
       line = said.line

@@ -57,7 +57,10 @@ fn strike(stroke: Stroke, hand: Hand, piano: Piano, ahead: Ahead) -> List<F64> {
 // What a cue adds to the room. It may end before the cue does, or ring on under the pedal.
 fn sound_of(cue: Cue, piano: Piano, seed: u64, ahead: Ahead) -> List<F64> {
   // A step is struck once, and the piano plays for no other cue.
-  claim before strike(stroke, hand, _, _) { cue.stroke() == stroke and hand == :tune }
+  claim before strike(stroke, hand, _, seen) {
+    cue.stroke() == stroke and hand == :tune and seen.cues == ahead.cues
+  }
+
   claim strike.calls.size == if cue.event is :step(_, _) { 1 } else { 0 }
   claim if cue.event is not :step(_, _) { Piano.play never called }
   claim if cue.event is :step(step, holes) and step.lots().all(lot => holes.has(lot)) {
@@ -83,7 +86,10 @@ fn LeftHand.to_come(self) -> [Stroke] { @strokes[@struck..] }
 fn LeftHand.play(edit self, now: Int, piano: Piano, cues: [Cue], edit mixer: Mixer) {
   // It strikes its next stroke on the sample that the stroke starts at, and on no other.
   spec next = (old @strokes).get(old @struck)
-  claim before strike(stroke, hand, _, _) { next == stroke and hand == :left }
+  claim before strike(stroke, hand, _, ahead) {
+    next == stroke and hand == :left and ahead.cues == cues
+  }
+
   claim strike.calls.size == if next is some(stroke) and stroke.start == now { 1 } else { 0 }
   claim @struck == old @struck + strike.calls.size and @strokes == old @strokes
 
@@ -105,6 +111,10 @@ pub fn write<E>(sale: Sale, seed: u64, add: fn([u8]) fails E) uses nothing {
   }
 
   claim before LeftHand.play(_, now, _, _, _) { now == wav.put_sample.calls.size }
+
+  // Both hands look ahead from the cue that's sounding, through all the rest.
+  claim before sound_of(_, _, _, ahead) { ahead.cues == sale.cues[sound_of.calls.size..] }
+  claim before LeftHand.play(_, _, _, cues, _) { cues == sale.cues[sound_of.calls.size - 1..] }
 
   // The header, the piano and each room are the ones for this sale, as it stands at that cue.
   claim before wav.header(samples) { samples == sale.length }
