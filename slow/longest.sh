@@ -24,3 +24,17 @@ fullest() {
 }
 
 [ "$(fullest | "$PROGRAM" - --svg - | grep -c 'class="note"')" -eq $((52 + 8 * 4400 * 292)) ]
+
+# The most that can ring at once: both hands go through all the lots under the pedal, ever faster.
+chords=$(echo "$lots" | sed -E 's/(\w+) (\w+) (\w+) (\w+)/\1 and \2 and \3 and \4/g')
+ringing() {
+  echo "Lots: $lots"
+  echo "$1"
+  yes "$chords" | head -n 16 | tr '\n' ' '
+  echo "meanwhile: , $chords"
+  yes Going | head -n 291
+}
+
+pedaled=$(ringing 'Pedal down' | "$PROGRAM" - --wav - | wc -c)
+[ "$pedaled" -gt 200000000 ]
+[ "$pedaled" -eq "$(ringing . | "$PROGRAM" - --wav - | wc -c)" ]
