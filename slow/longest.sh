@@ -29,12 +29,13 @@ fullest() {
 chords=$(echo "$lots" | sed -E 's/(\w+) (\w+) (\w+) (\w+)/\1 and \2 and \3 and \4/g')
 ringing() {
   echo "Lots: $lots"
-  echo "$1"
+  echo "Pedal down"
   yes "$chords" | head -n 16 | tr '\n' ' '
   echo "meanwhile: , $chords"
   yes Going | head -n 291
 }
 
-pedaled=$(ringing 'Pedal down' | "$PROGRAM" - --wav - | wc -c)
-[ "$pedaled" -gt 200000000 ]
-[ "$pedaled" -eq "$(ringing . | "$PROGRAM" - --wav - | wc -c)" ]
+# The list and its breath, 208 beats at each tempo, and the end. The pedal takes no time.
+samples=$((53 * 14700 + 110250))
+for tempo in $(seq 180 20 6000); do samples=$((samples + 208 * (60 * 44100 / tempo))); done
+[ "$(ringing | "$PROGRAM" - --wav - | wc -c)" -eq $((44 + 2 * samples)) ]
