@@ -182,6 +182,26 @@ test "a mistake with the pedal gives its own line, and saves nothing" with scena
   })
 }
 
+// Checks that the command refuses a script with this message, and saves nothing.
+fn check_refused(input: Str, message: Str) {
+  with_tool(() => {
+    expect run_command("-", input: input) == failure(1, message)
+    expect read_file_bytes("sale.wav") is none and read_file_bytes("sale.svg") is none
+  })
+}
+
+test "a buyer's name can't swallow a lot or more patter" with scenarios {
+  (said, line) = each(
+    ("bed lamp. Sold to Ann, the bed!", 2),
+    ("lamp bed\nSold to Mr. Pike, going, going.", 3),
+    ("lamp bed\nSold to Ann, pedal down", 3),
+  )
+  check_refused(
+    "Lots: bed, lamp\n{said}\n",
+    "line {line}: a sale has to end its sentence, as in: Sold, the lamp!",
+  )
+}
+
 test "files that can't be used" with scenarios {
   with_tool(() => {
     expect run_command("x --wav a.wav") == failure(2, "\"x\": no such file or folder")
