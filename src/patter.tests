@@ -335,3 +335,58 @@ test "what's written is what's read, however it's punctuated and for a list of a
 
   expect parse(text) == Script { lots: names, calls: expected }
 }
+
+// What can follow a comma and still be part of a name, though it's close to his patter.
+const descriptions: List<Text> = [
+  "Ann",
+  "Mr. Key",
+  "Dr. Crate0",
+  "the lady with the crate0",
+  "the crate0 collector",
+  "crate0 Jr",
+  "crate0-Smith",
+  "the sofa",
+  "the",
+  "Keys and Son",
+  "a going concern",
+  "once removed",
+  "Key's man",
+]
+
+const sale_endings: List<Text> = ["", "!", ".", " …", ",", " , ", " # Hm", " \"Oh.\"", "\nKey"]
+
+fn choose(choices: [Text], pick: u8) -> Text { choices[Int(pick) % choices.size] }
+
+// Parts of a buyer's name, each after a comma.
+fn described(picks: [u8]) -> Text { picks.map(pick => ", {choose(descriptions, pick)}").join("") }
+
+test "a buyer's name is kept whole, however many commas it has" (picks: List<u8>, ending: u8) {
+  buyer = "{each("Ann", "Key", "the crate0")}{described(picks)}"
+  script = parse("Lots: crate0\nSold to {buyer}{choose(sale_endings, ending)}")
+  expect script.calls[0].call == :sold(none, buyer)
+}
+
+// Something that he'd expect to be heard.
+type Afterthought = says(Sentence) | gone | left_hand | lot(article: u8, lot: u8)
+
+test "no patter or lot is lost in a buyer's name, wherever it comes" (
+  lots: scale.LotCount,
+  before: List<u8>,
+  afterthought: Afterthought,
+  after: List<u8>,
+  ending: u8,
+) {
+  words: Text = match afterthought {
+    :says(:tune(_, _) | :duet(_, _, _, _) | :aside(_, _)) => return
+    :says(sentence) => written(sentence, lots).0
+    :gone => "GONE"
+    :left_hand => "meanwhile crate0"
+    :lot(article, lot) => "{choose(["", "a ", "an ", "The "], article)}Crate{Int(lot) % lots}"
+  }
+
+  names = List.filled_by(lots, lot => "crate{lot}")
+  buyer = "{each("Ann", "Mr.", "")}{described(before)}{each(", ", ",", " ,, ")}{words}"
+  sale = "Sold to {buyer}{described(after)}{choose(sale_endings, ending)}"
+  expect complaint("Lots: {names.join(", ")}\n{sale}")
+    == "2: a sale has to end its sentence, as in: Sold, the lamp!"
+}
