@@ -43,7 +43,7 @@ None.
 - It's a mistake to sell a lot twice, to say "Going" before any row, or to say a bare "Sold" when the room has lots and the latest row's tune has none of them.
 - Rows, "Going", cards, the key and the pedal may follow the sale of the house.
 - A comma at the end of a row is a breath, even in "lamp bed, going" or "lamp bed, meanwhile bed". One that touches the stop or closing quote before it isn't, as in "Going..., going".
-- A sale has to end its sentence, and a buyer's name runs to that end. The stop in Mr., Mrs., Ms., Dr., Rev. or St. doesn't end it.
+- A buyer's name runs to the end of its sentence. After a comma in it, "just a lot" is one listed lot, with or without "a", "an" or "the", and then another comma or the name's end. So `Sold to Ann, bed lamp` is a buyer, and not a row.
 - The echo is hushed for 0.3 seconds as he raises the gavel, but unsold notes that the pedal holds aren't. Between gavels, the echo of unsold notes rings on through holes and breaths.
 - A held note has died away after six seconds, but keeps its whole length.
 - A card that opens with ” ends as if it had opened with “. One that isn't closed on its line by its own kind of quote, such as `“Oh."`, is a mistake.

@@ -48,6 +48,9 @@ const keywords: List<Text> = [
   "lots", "going", "once", "twice", "sold", "gone", "to", "key", "meanwhile", "pedal",
 ]
 
+// The words that begin something new, even without a stop before them.
+const call_words: List<Text> = ["going", "sold", "gone", "key", "meanwhile", "pedal"]
+
 const honorifics: List<Text> = ["mr", "mrs", "ms", "dr", "rev", "st"]
 const around_a_name = ascii_set(", ")
 const lots_come_first = "he has to list the lots first, as in: Lots: wardrobe, bed, clock"
@@ -210,8 +213,7 @@ fn Line.read_left_hand(edit self, lots: Lots, edit calls: List<Said>) {
 // A row ends with its sentence, or where he says something that isn't part of a tune.
 fn Line.read_row(edit self, lots: Lots) -> List<Step> {
   var steps = List<Step>()
-  while not @is_sentence_over()
-      and @peek_word() is not "going" | "sold" | "gone" | "key" | "meanwhile" | "pedal" {
+  while not @is_sentence_over() and not call_words.has(@peek_word()) {
     if @eat_comma() {
       steps.push(:breathe)
     } else if @peek() is some(next) and is_dash(next) {
@@ -247,7 +249,7 @@ fn Line.read_sale(edit self, lots: Lots) -> Call {
   is_named = @eat_word(articles) or not (@is_sentence_over() or @peek_word() == "to")
   lot: Lot? = if is_named { @read_lot(lots) } else { none }
   _ = @eat_comma()
-  buyer = if @eat_word(["to"]) { @read_buyer() } else { "" }
+  buyer = if @eat_word(["to"]) { @read_buyer(lots) } else { "" }
   if not @is_sentence_over() {
     fail @mistake("a sale has to end its sentence, as in: Sold, the lamp!")
   }
@@ -255,12 +257,27 @@ fn Line.read_sale(edit self, lots: Lots) -> Call {
   :sold(lot, buyer)
 }
 
-fn Line.read_buyer(edit self) -> Text {
+// Reads a word of a buyer's name, along with the stop of one such as "Mr.".
+fn Line.read_buyers_word(edit self) -> Text {
+  word = @read_word()
+  if honorifics.has(word) { _ = @scanner.eat(".") }
+  word
+}
+
+// Whether a comma is next, and what follows it is more patter or just a lot.
+fn Line.is_at_afterthought(self, lots: Lots) -> Bool {
+  var ahead = copy self
+  if not ahead.eat_comma() { return false }
+  if call_words.has(ahead.peek_word()) { return true }
+  _ = ahead.eat_word(articles)
+  lots.has(ahead.read_buyers_word()) and (ahead.eat_comma() or ahead.is_sentence_over())
+}
+
+// A buyer's name runs to the end of its sentence, but stops short of an afterthought.
+fn Line.read_buyer(edit self, lots: Lots) -> Text {
   start = @scanner.offset()
-  while not @is_sentence_over() {
-    word = @read_word()
-    if word.is_empty() { _ = @scanner.next() }
-    if honorifics.has(word) { _ = @scanner.eat(".") }
+  while not @is_sentence_over() and not @is_at_afterthought(lots) {
+    if @read_buyers_word().is_empty() { _ = @scanner.next() }
   }
 
   unicode.words(@scanner.text_since(start)).join(" ").trim_chars(around_a_name)

@@ -145,6 +145,19 @@ test "a sale may name its lot and its buyer" {
   expect calls("Sold, the bed, to Mrs. Pike-Jones. Going") == [:sold(1, "Mrs. Pike-Jones"), :going]
 }
 
+test "a lot that's spelled like a title is an afterthought only if the name ends there" {
+  expect complaint("Lots: rev\nSold to Ann, Rev. Pike!") == "none"
+  expect complaint("Lots: rev\nSold to Ann, the rev.")
+    == "2: a sale has to end its sentence, as in: Sold, the lamp!"
+}
+
+test "only a title's stop is part of a buyer's name" {
+  expect calls("Sold to J Smith. Sold to Capt. Lamp!")
+    == [:sold(none, "J Smith"), :sold(none, "Capt"), row([play(2)])]
+  expect calls("Sold to Baker St! Going. Sold to Baker St. Going.")
+    == [:sold(none, "Baker St"), :going, :sold(none, "Baker St. Going")]
+}
+
 test "words in quotes are a title card" {
   expect calls("bed \"Lot #9.  Sold?\" “Oh.”")
     == [row([play(1)]), :card("Lot #9. Sold?"), :card("Oh.")]
