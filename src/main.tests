@@ -202,6 +202,15 @@ test "a buyer's name can't swallow a lot or more patter" with scenarios {
   )
 }
 
+test "a stray comma can't make Going repeat silence" with scenarios {
+  (said, line) = each(
+    ("lamp bed. \"Oh\" , going", 2),
+    ("lamp bed. Going,, going", 2),
+    ("lamp bed. \"Oh\" ,\nGoing.", 3),
+  )
+  check_refused("Lots: bed, lamp\n{said}\n", "line {line}: the latest row has only breaths")
+}
+
 test "files that can't be used" with scenarios {
   with_tool(() => {
     expect run_command("x --wav a.wav") == failure(2, "\"x\": no such file or folder")
