@@ -202,6 +202,19 @@ pub spec fn left_effect(call: Call, row: [Step], left: [Step], goings: Int) -> [
   }
 }
 
+pub spec fn has_note_or_hole(acts: [Act]) -> Bool {
+  any act in acts { act is :step(:play(_), _) }
+}
+
+// If the last of these calls is "Going", one hand or the other has a note or a hole in it.
+pub spec fn repeats_a_lot(calls: [Said]) -> Bool {
+  some(Said { call: :going, .. }) = calls.last() else return true
+  earlier = calls[..calls.size - 1]
+  length = beat(goings_after(calls))
+  has_note_or_hole(tune(latest_row(earlier), length))
+    or has_note_or_hole(under(latest_row(earlier), latest_left(earlier), length))
+}
+
 // The list of lots has no left hand.
 pub spec fn left_hands_for(calls: [Said]) -> [[Act]] {
   last = calls.last() else return [[]]

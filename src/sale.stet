@@ -441,6 +441,11 @@ pub fn conduct(script: Script) -> Sale uses nothing {
     every at in 0..script.calls.size { meaning.speeds_up(script.calls[..at + 1]) }
   }
 
+  // Each "Going" repeats at least one note or hole.
+  claim if succeeds {
+    every at in 0..script.calls.size { meaning.repeats_a_lot(script.calls[..at + 1]) }
+  }
+
   // He refuses a script that makes no sense, and gives no other reason than length for the rest.
   claim if meaning.all_make_sense(script.lots.size, script.calls) {
     if fails Mistake(mistake) { mistake.message == Refusal.too_long.message }
