@@ -8,13 +8,13 @@ None.
 2. A sold note leaves a rest of exactly its own length, so nothing after it moves.
 3. Score and sound agree: they have the same notes and holes in both hands, in the same order, at the same times.
 4. The lots go from low to high, in the order that he lists them. A lot is the same note in either hand.
-5. "Going" plays the same row again, a little faster, with both hands from their start and at one tempo.
+5. "Going" plays the same row again, a little faster, with both hands from their start and at one tempo. It always repeats at least one note or hole.
 6. The echo grows with every lot sold. Selling the house leaves it as it is.
 7. The same script and seed always make the same files.
 8. Nothing is sold twice, not even the house.
 9. Nothing inside a title card is ever played, sold or repeated.
 10. However words are broken into lines, none is lost, and none runs into another or out of its frame.
-11. The left hand never moves anything. Without it, the tune, gavels and cards fall at the same times, and the same lots are sold.
+11. The left hand never moves anything. Without it, the tune, gavels and cards fall at the same times, and the same lots are sold, unless that leaves a "Going" only breaths, which is a mistake.
 12. No piece hides another, and none touches the gavel or its block.
 13. The pedal takes no time. With a full stop in its place, the same notes are struck as hard, and they and everything else start at the same times.
 14. A script with no pedal makes the same files as it did before there was one.

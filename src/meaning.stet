@@ -115,18 +115,25 @@ pub spec fn effect(call: Call, row: [Step], goings: Int, acts: [Act]) -> [Act] {
   }
 }
 
-// Whether he may say this, given the same facts and the pedal. A bare "Sold" needs a lot on offer,
-// or an empty room in a house that's still for sale.
+pub spec fn are_breaths(steps: [Step]) -> Bool {
+  every step in steps { step is :breathe }
+}
+
+// Whether he may say this, given the same facts, the left hand and the pedal. "Going" needs more
+// than breaths in one hand or the other. A bare "Sold" needs a lot on offer, or an empty room in a
+// house that's still for sale.
 pub spec fn makes_sense(
   call: Call,
   row: [Step],
+  left: [Step],
   goings: Int,
   was_down: Bool,
   acts: [Act],
   lots: Int,
 ) -> Bool {
   match call {
-    :going => not row.is_empty() and goings < 291
+    :going => goings < 291
+      and not (are_breaths(row) and are_breaths(accompaniment(left, 0, length_of(row))))
     :sold(some(lot), _) => not is_gone(acts, lot)
     :sold(none, _) =>
       on_offer(row, acts) is not none or (count_gone(acts) >= lots and not is_house_gone(acts))
@@ -154,6 +161,7 @@ pub spec fn all_make_sense(lots: LotCount, calls: [Said]) -> Bool {
     makes_sense(
       calls[at].call,
       latest_row(calls[..at]),
+      latest_left(calls[..at]),
       goings_after(calls[..at]),
       is_pedal_down(calls[..at]),
       acts_for(lots, calls[..at]),

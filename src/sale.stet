@@ -156,6 +156,7 @@ spec fn performs(cue: Cue, step: Step, beat: Int) -> Bool {
 
 table Refusal     | message: Str {
   no_row          | "there's no row yet for \"Going\" to repeat"
+  only_breaths    | "the latest row has only breaths"
   too_fast        | "he can't go any faster, so write the row again to slow him down"
   already_sold    | "that lot is sold already"
   house_sold      | "the house is sold already"
@@ -357,6 +358,8 @@ fn Sale.voice_suspicion(edit self) {
   if suspicions.remark(@lots[lot], @sold.size, @lots.size) is some(words) { @show_card(words) }
 }
 
+fn has_lots(steps: [Step]) -> Bool { steps.any(step => step is :play(_)) }
+
 // What the auctioneer keeps in his head: the latest row, its left hand, and how often he has
 // repeated them.
 type Auctioneer { row: List<Step> = [], left: List<Step> = [], goings: Goings = 0 }
@@ -389,8 +392,15 @@ fn Auctioneer.say(edit self, call: Call, edit sale: Sale) {
   }
 
   // He refuses what makes no sense, and nothing else unless the WAV is full.
-  spec makes_sense =
-    meaning.makes_sense(call, old @row, old @goings, was_down, earlier, old sale.lots.size)
+  spec makes_sense = meaning.makes_sense(
+    call,
+    old @row,
+    old @left,
+    old @goings,
+    was_down,
+    earlier,
+    old sale.lots.size,
+  )
   claim if makes_sense { succeeds or fails Refusal.too_long } else { fails }
 
   // Only a new row replaces the one that he remembers, or slows him down.
@@ -409,6 +419,10 @@ fn Auctioneer.say(edit self, call: Call, edit sale: Sale) {
     }
     :going => {
       if @row.is_empty() { fail Refusal.no_row }
+      if not has_lots(@row) and not has_lots(left_hand.under(@row, @left)) {
+        fail Refusal.only_breaths
+      }
+
       @goings = Goings.of(@goings + 1) else fail Refusal.too_fast
       sale.play(:going(@goings), @row, @left)
     }

@@ -72,6 +72,19 @@ test "he can't say what makes no sense" {
   expect refusal(each("Sold", "bed. Sold. Sold")) == (2, Refusal.nothing_offered.message)
 }
 
+test "a row of breaths plays once, and Going can't repeat it" {
+  row = each(", ,", ", , meanwhile: ,")
+  expect heard("bed. {row}") == "bed:14700 ,:14700 ,:14700"
+  between = each("", "Key", "Sold bed", "\"Oh.\"", "Pedal down")
+  expect refusal("bed meanwhile lamp\n{row}\n{between}\nGoing")
+    == (5, "the latest row has only breaths")
+}
+
+test "Going repeats a row whose only lots are in the left hand, or are sold" {
+  expect left_hands(", , meanwhile: , bed. Sold bed. Going")[1] == "0 ,:13230, 13230 (bed):13230"
+  expect heard("bed. Sold. Going") == "bed:14700 SOLD:bed (bed):13230"
+}
+
 test "the house is sold only once" {
   emptied = "bed chair lamp. Sold! Sold! Sold!"
   between = each("", "bed lamp - , going.", "Key.", "\"Now, where did I put it?\"")
@@ -158,12 +171,22 @@ test "a row that's too long for a WAV is refused on its own line, whatever is un
 
 type Touch = (List<Piece>, Holds)  // With no pieces, it's a breath.
 type Touches = List<Touch> where it.size <= 8
-type Patter = row(Touch, Touches, left: Touches) | going | sold(Piece?) | card | key
+
+type Patter =
+  | row(Touch, Touches, left: Touches)
+  | breaths(left: Touch?)
+  | going
+  | sold(Piece?)
+  | card
+  | key
+
 type Patters = List<Patter> where it.size <= 12
 
 fn beats_in(touches: [Touch]) -> Int {
   touches.sum(((pieces, holds)) => if pieces.is_empty() { 1 } else { 1 + holds })
 }
+
+fn has_pieces(touches: [Touch]) -> Bool { touches.any(((pieces, _)) => not pieces.is_empty()) }
 
 fn words_for(touches: [Touch]) -> Text {
   touches
@@ -201,10 +224,17 @@ fn beats_played(sale: Sale, heading: Cue, beat: Int) -> List<Text> {
 
 test "the left hand agrees with a plain model, and never moves anything" (said: Patters) {
   var both = "", alone = "", tune = List<Touch>(), left = List<Touch>(), tempo = 180
-  var gone = Set<Piece>(), expected = List<(Int, List<Text>)>()
+  var gone = Set<Piece>(), expected = List<(Int, List<Text>)>(), needs_left_hand = false
   for sentence in said {
     var words = "", meanwhile = ""
     match sentence {
+      :breaths(under) => {
+        (tune, left, tempo) = (List.filled(4, ([], 0)), [], 180)
+        words = words_for(tune)
+        if under is some(touch) {
+          (left, meanwhile) = ([touch], " Meanwhile: {words_for([touch])}")
+        }
+      }
       :row(first, rest, under) => {
         (tune, left, tempo) = ([first] + rest, under, 180)
         while beats_in(left) > beats_in(tune) { _ = left.pop() }
@@ -213,6 +243,12 @@ test "the left hand agrees with a plain model, and never moves anything" (said: 
       }
       :going => {
         if tune.is_empty() { continue }
+        if not has_pieces(tune + left) {
+          expect refusal("{both}Going") == (2 + both.count("\n"), Refusal.only_breaths.message)
+          continue
+        }
+
+        if not has_pieces(tune) { needs_left_hand = true }
         (words, tempo) = ("Going", tempo + 20)
       }
       :sold(named) => {
@@ -228,7 +264,7 @@ test "the left hand agrees with a plain model, and never moves anything" (said: 
 
     both += "{words}{meanwhile}\n"
     alone += "{words}\n"
-    if sentence is :row(_, _, _) | :going {
+    if sentence is :row(_, _, _) | :breaths(_) | :going {
       expected.push((44_100 * 60 / tempo, left_by_beats(left, beats_in(tune), gone)))
     }
   }
@@ -247,7 +283,11 @@ test "the left hand agrees with a plain model, and never moves anything" (said: 
     }
   })
 
-  expect silenced == sale_of(alone).cues
+  if needs_left_hand {
+    expect refusal(alone)?.1 == Refusal.only_breaths.message
+  } else {
+    expect silenced == sale_of(alone).cues
+  }
 }
 
 test "the pedal starts up, and has to move when he says so" {

@@ -29,13 +29,15 @@ fn drawn_notes(svg: Str) -> List<Drawn> {
 
 const words: List<Text> = ["bed", "clock -", "lamp", "lamp --------", ",", "\nbed", "going", "key"]
 
-// It stops saying "going" after 291 of them, since one more in a run would be refused.
+// It leaves out a "going" that would be refused: one after 291 of them, or after a row of breaths.
 fn jumble(picks: [u8]) -> Text {
-  var said = List<Text>(), goings = 0
+  var said = List<Text>(), goings = 0, has_lots = true
   for pick in picks {
     word = words[Int(pick) % words.size]
     if word == "going" { goings += 1 }
-    if word != "going" or goings <= 291 { said.push(word) }
+    if word != "going" or (goings <= 291 and has_lots) { said.push(word) }
+    if word is not "," | "going" | "key" { has_lots = true }
+    if said is [.., "going" | "key", ",", ","] { has_lots = false }
   }
 
   said.join(" ")
@@ -225,7 +227,11 @@ type Words = List<Word> where it.size <= 64
 fn script_of(lots: LotCount, said: [Word]) -> Text {
   names = crates(lots)
   var text = "Lots: {names.join(" ")}\ncrate0", gone = Set<Int>(), is_down = false
+  var has_lots = true
   for word in said {
+    is_between_rows = [".", "\"", "\n"].any(end => text.ends_with(end))
+    if word is :breathe and is_between_rows { has_lots = false }
+    if word is :play(_, _) | :chord(_, _, _) { has_lots = true }
     match word {
       :play(lot, holds) => text += " {names[Int(lot) % lots]}{"-".repeat(holds)}"
       :chord(lot, others, holds) => {
@@ -234,7 +240,7 @@ fn script_of(lots: LotCount, said: [Word]) -> Text {
       }
       :breathe => text += " ,"
       :new_row => text += "\n"
-      :going => text += " Going."
+      :going => if has_lots { text += " Going." }
       :sold(lot) => if gone.add(Int(lot) % lots) { text += " Sold {names[Int(lot) % lots]}." }
       :card => text += " \"Hm.\""
       :key => text += " Key."
@@ -321,7 +327,7 @@ test "a chord that's held past a frame's edge carries on as dashes, and isn't dr
 }
 
 test "every frame of a pedaled row is marked, and nothing else is" {
-  rows = "{"bed ".repeat(12)}. \"Oh.\" bed and lamp {"-".repeat(8)}. Sold lamp. Key. lamp. ,"
+  rows = "{"bed ".repeat(12)}. \"Oh.\" bed and lamp {"-".repeat(8)}. Sold lamp. Key. ,. lamp"
   text = "Lots: bed, lamp. bed pedal down. {rows} pedal up. Going"
   check_reading(text)
   expect reader.read(svg_of(sale_of(text)))

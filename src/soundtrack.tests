@@ -410,9 +410,12 @@ type Picks = List<u8> where it.size <= 24
 // Any script of those sentences that he can get through.
 fn script_of(picks: [u8]) -> Text {
   var text = "Lots: bed, lamp. Pedal down. lamp\n", is_down = true
-  var unsold: List<Text> = ["bed", "lamp"]
+  var unsold: List<Text> = ["bed", "lamp"], has_lots = true
   for pick in picks {
     var sentence = sentences[Int(pick) % sentences.size]
+    if sentence == "," { has_lots = false }
+    if sentence.contains("bed") or sentence.contains("lamp") { has_lots = true }
+    if sentence == "Going" and not has_lots { continue }
     if sentence == "Sold" { sentence = "Sold {unsold.pop() else continue}" }
     if sentence == "Pedal" {
       is_down = not is_down
