@@ -211,6 +211,42 @@ test "a stray comma can't make Going repeat silence" with scenarios {
   check_refused("Lots: bed, lamp\n{said}\n", "line {line}: the latest row has only breaths")
 }
 
+test "a # can't cut off a line unnoticed" with scenarios {
+  check_refused("Lots: c, e, f#, g\nc e f# g e c\n", "line 1: a comment needs a space before its #")
+}
+
+test "a bidder's number is part of his name, and what follows it is heard" with scenarios {
+  sales = "Lots: bed, lamp\nbed lamp. Sold to bidder #12! Sold to bidder#7! # both are gone\n"
+  with_tool(() => {
+    svg = run_command("- --svg -", input: "{sales}Going.").stdout
+    expect svg.contains(">The lamp, to bidder #12.<") and svg.contains(">The bed, to bidder#7.<")
+    expect svg.count("<g class=\"hole\"") == 2
+    expect run_command("-", input: "{sales}Sold, the bed!\n")
+      == failure(1, "line 3: that lot is sold already")
+  })
+}
+
+test "buyers, comments and breaths that are close to a mistake are still accepted" with scenarios {
+  input = """
+    Lots: bed, piano, clock, lamp
+    , , ,
+    Meanwhile, bed lamp
+    Going.# f# is only a comment here
+    piano clock lamp
+    Sold to the lady with the lamp! Sold to Mr. Key! Sold to Ann, the piano teacher!
+    "Lot#4, anyone?"
+    Going.
+    , ,
+    Key.
+    """
+  with_tool(() => {
+    expect run_command("-", input: input) == CommandResult {}
+    svg = saved("sale.svg").utf8_lossy()
+    expect (svg.count("<g class=\"note\""), svg.count("<g class=\"hole\"")) == (13, 3)
+    expect svg.contains(">The piano, to Ann, the piano teacher.<") and svg.contains("Lot#4")
+  })
+}
+
 test "files that can't be used" with scenarios {
   with_tool(() => {
     expect run_command("x --wav a.wav") == failure(2, "\"x\": no such file or folder")
