@@ -403,3 +403,35 @@ test "no patter or lot is lost in a buyer's name, wherever it comes" (
   expect complaint("Lots: {names.join(", ")}\n{sale}")
     == "2: a sale has to end its sentence, as in: Sold, the lamp!"
 }
+
+// What a script is read as, or else what's wrong with it.
+fn reading(text: Str) -> (Script?, Text) {
+  script = parse(text) catch Mistake(mistake) { return (none, "{mistake.line}: {mistake.message}") }
+  (script, "")
+}
+
+test "wherever a # is put outside a card, it's refused after a word and is a comment otherwise" (
+  sentence: Sentence,
+  place: u16,
+) {
+  if sentence is :aside(_, _) { return }
+  text = "Lots: the crate0, crate1 and crate2\n{written(sentence, 3).0}!"
+  kept = text.first_bytes(Int(place) % (text.size + 1))
+  marked = reading("{kept}#{each("", " Going.", "x", "#1")}")
+  if kept.bytes.last() is some(last) and (last.is_letter() or last.is_digit()) {
+    expect marked.1 == "{1 + kept.count("\n")}: a comment needs a space before its #"
+  } else {
+    expect marked == reading(kept)
+  }
+}
+
+test "a # before a digit stays in a buyer's name, wherever it comes" (
+  before: List<u8>,
+  number: u16,
+  after: List<u8>,
+) {
+  first = each("", "Mr.", "Ann,", "Ann, crate0", "Ann, the", "bidder{described(before)}")
+  buyer = "{first}{each("", " ")}#{number}{described(after)}".trim()
+  expect parse("Lots: crate0\nSold to {buyer}! Going. #{number} Key").calls.map(said => said.call)
+    == [:sold(none, buyer), :going]
+}
