@@ -76,11 +76,10 @@ pub fn parse(text: Str) -> Script uses nothing {
   Script { lots: lots else fail Mistake { line: 1, message: lots_come_first }, calls }
 }
 
+fn is_mark(c: Char) -> Bool { unicode.category(c) is :nonspacing_mark | :spacing_mark }
+
 fn is_word_char(c: Char) -> Bool {
-  unicode.is_letter(c)
-    or unicode.is_digit(c)
-    or c is '_' | '\'' | '’'
-    or unicode.category(c) is :nonspacing_mark | :spacing_mark
+  unicode.is_letter(c) or unicode.is_digit(c) or c is '_' | '\'' | '’' or is_mark(c)
 }
 
 fn is_dash(c: Char) -> Bool { c is '-' | '–' | '—' }
@@ -88,17 +87,22 @@ fn is_stop(c: Char) -> Bool { c is '.' | '!' | '?' | ';' | '…' }
 fn is_quote(c: Char) -> Bool { c is '"' | '“' | '”' }
 
 // One line of a script, and how far it's been read.
-type Line { number: Int, scanner: Scanner }
+type Line { number: Int, scanner: Scanner, is_in_buyer: Bool = false }
 
 fn Line.mistake(self, message: Str) -> Mistake { Mistake { line: @number, message } }
 
 fn Line.skip_spaces(edit self) { _ = @scanner.eat_chars_while(c => c.is_space()) }
 
+// A "#" begins a comment, unless it's in a buyer's name and just before a digit.
+fn Line.is_at_comment(self) -> Bool {
+  after = @scanner.rest.strip_prefix("#") else return false
+  not (@is_in_buyer and scan.new(after).peek() is some(next) and unicode.is_digit(next))
+}
+
 // Returns the next character that isn't a space, or none at a comment or the line's end.
 fn Line.peek(edit self) -> Char? {
   @skip_spaces()
-  next = try @scanner.peek()
-  if next == '#' { none } else { next }
+  if @is_at_comment() { none } else { @scanner.peek() }
 }
 
 fn Line.eat_comma(edit self) -> Bool { @peek() == ',' and @scanner.eat(",") }
@@ -107,7 +111,14 @@ fn Line.eat_colon(edit self) -> Bool { @peek() == ':' and @scanner.eat(":") }
 // Returns the next word in lower case, or "" if something else is next.
 fn Line.read_word(edit self) -> Text {
   @skip_spaces()
-  unicode.nfc(unicode.lower(@scanner.eat_chars_while(is_word_char)))
+  word = @scanner.eat_chars_while(is_word_char)
+
+  // Marks alone aren't a word. They may be the end of an emoji.
+  if @is_at_comment() and not word.chars.all(is_mark) {
+    fail @mistake("a comment needs a space before its #")
+  }
+
+  unicode.nfc(unicode.lower(word))
 }
 
 fn Line.peek_word(self) -> Text {
@@ -276,10 +287,12 @@ fn Line.is_at_afterthought(self, lots: Lots) -> Bool {
 // A buyer's name runs to the end of its sentence, but stops short of an afterthought.
 fn Line.read_buyer(edit self, lots: Lots) -> Text {
   start = @scanner.offset()
+  @is_in_buyer = true
   while not @is_sentence_over() and not @is_at_afterthought(lots) {
     if @read_buyers_word().is_empty() { _ = @scanner.next() }
   }
 
+  @is_in_buyer = false
   unicode.words(@scanner.text_since(start)).join(" ").trim_chars(around_a_name)
 }
 

@@ -158,6 +158,29 @@ test "only a title's stop is part of a buyer's name" {
     == [:sold(none, "Baker St"), :going, :sold(none, "Baker St. Going")]
 }
 
+test "a # that touches a word is the mistake, whatever else cutting it off would cause" {
+  said = each(
+    "Lots: c, c#, d",
+    "Lots: a#",
+    "Lots: é#",
+    "Lots: c. c f#",
+    "Lots: c. c#1",
+    "Lots: c. Sold c#1",
+    "Lots: c. Sold to Ann#",
+    "Lots: c. Sold to bidder #1#",
+    "Lots: c. Sold to Ann! c#1",
+  )
+  expect complaint(said) == "1: a comment needs a space before its #"
+}
+
+test "only a buyer's name keeps a # before a digit" {
+  expect calls("bed #1\n#2\nSold bed #3\nSold to Ann!#4\n\"Oh\"#5 f#")
+    == [row([play(1)]), :sold(1, ""), :sold(none, "Ann"), :card("Oh")]
+  name = each("Ann", "Ann (again)", "Ann ❤\u{fe0f}", "bidder #１２")
+  expect calls("Sold to {name} # 1") == [:sold(none, name)]
+  expect calls("Sold to Ann ❤\u{fe0f}# Hm") == [:sold(none, "Ann ❤\u{fe0f}")]
+}
+
 test "words in quotes are a title card" {
   expect calls("bed \"Lot #9.  Sold?\" “Oh.”")
     == [row([play(1)]), :card("Lot #9. Sold?"), :card("Oh.")]
