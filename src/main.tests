@@ -247,6 +247,16 @@ test "buyers, comments and breaths that are close to a mistake are still accepte
   })
 }
 
+test "Armenian and Georgian lots and a card of arrows reach the score" with scenarios {
+  input =
+    "Lots: պահարան, մահճակալ, ժամացույց, საწოლი\n{"საწოლი ".repeat(8)}\n\"{"→".repeat(20)}\"\n"
+  with_tool(() => {
+    expect run_command("-", input: input) == CommandResult {}
+    svg = saved("sale.svg").utf8_lossy()
+    expect (svg.count(">საწოლი<"), svg.count("→")) == (9, 20)
+  })
+}
+
 test "files that can't be used" with scenarios {
   with_tool(() => {
     expect run_command("x --wav a.wav") == failure(2, "\"x\": no such file or folder")

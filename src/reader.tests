@@ -99,12 +99,26 @@ const cyrillic_widths = [
   500, 710, 500, 535, 503, 770, 770, 519, 677, 456, 441, 747, 465,
 ]
 
+// Liberation Serif has neither of these alphabets, so Chromium takes them from DejaVu.
+const armenian_widths = [
+  974, 634, 658, 663, 634, 635, 515, 634, 738, 658, 634, 271, 980, 623, 634, 634, 608, 634, 629,
+  634, 271, 634, 499, 634, 404, 974, 560, 648, 634, 634, 974, 634, 633, 435, 974, 636, 609, 805,
+]
+
+const georgian_widths = [
+  508, 518, 581, 818, 508, 513, 500, 801, 518, 510, 1064, 522, 522, 786, 508, 518, 796, 522, 654,
+  522, 825, 513, 786, 518, 518, 522, 571, 522, 518, 520, 522, 454, 508,
+]
+
 fn letter_width(c: Char) -> Int {
   match c {
     'a'..='z' => small_widths[Int(c) - 97]
     'A'..='Z' => capital_widths[Int(c) - 65]
     'а'..='я' => cyrillic_widths[Int(c) - 0x430]
+    'ա'..='ֆ' => armenian_widths[Int(c) - 0x561]
+    'ა'..='ჰ' => georgian_widths[Int(c) - 0x10d0]
     'æ' | 'œ' | 'ω' => 722
+    '→' => 1000
     '😀' => 1248
     ' ' | '.' | ',' => 250
     '\u{301}' | '\u{3099}' => 0      // These are accents.

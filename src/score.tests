@@ -414,6 +414,16 @@ test "broad letters and emoji stay in the frame, however many there are" {
   check_lettering("Lots: bed. Sold bed to {said}\n“{said}”")
 }
 
+test "Armenian and Georgian names are clear of each other" {
+  check_lettering(each("Lots: պահարան, մահճակալ, ժամացույց", "Lots: საწოლი. {"საწოლი ".repeat(8)}"))
+}
+
+test "a card of arrows keeps them all, and its quotes, in its frame" {
+  text = "Lots: bed. \"{"→".repeat(20)}\""
+  check_lettering(text)
+  expect scenes_in(text)[0].words.join("") == "“{"→".repeat(20)}”"
+}
+
 test "a name of two words is large enough to read in a full frame, sold or not" {
   (name, least) = each(("grandfather_clock", 8.0), ("writing_desk", 11.0))
   row = "{name} ".repeat(8)
