@@ -17,7 +17,7 @@ None.
 11. The left hand never moves anything. Without it, the tune, gavels and cards fall at the same times, and the same lots are sold, unless that leaves a "Going" only breaths, which is a mistake.
 12. No piece hides another, and none touches the gavel or its block.
 13. The pedal takes no time. With a full stop in its place, the same notes are struck as hard, and they and everything else start at the same times.
-14. A script with no pedal makes the same files as it did before there was one.
+14. A script that a change doesn't touch makes the same files as before, the samples included.
 
 ## Other rules
 - A bare "Sold" sells the tune's last unsold lot, as written, also within a chord. It ignores the left hand. A sale is of one lot.
