@@ -110,6 +110,26 @@ const georgian_widths = [
   522, 825, 513, 786, 518, 518, 522, 571, 522, 518, 520, 522, 454, 508,
 ]
 
+// Blocks whose letters and signs may be as wide as README.md allows, in some viewer's font.
+pub const unmeasured_blocks = [
+  (0xbc, 0xbe),        // Fractions
+  (0x370, 0x3ff),      // Greek
+  (0x530, 0x10ff),     // Armenian to Georgian, with the Middle East, India and Southeast Asia
+  (0x1200, 0x17ff),    // Ethiopic to Khmer
+  (0x2030, 0x2030),    // Per mille
+  (0x2190, 0x2193),    // Arrows
+  (0x2200, 0x2319),    // Mathematical and technical signs
+  (0x2500, 0x25a9),    // Boxes
+  (0x2669, 0x266f),    // Music
+  (0x27c0, 0x27ff),    // Long arrows
+  (0xac00, 0xd7a3),    // Korean
+  (0x1d400, 0x1d7ff),  // Mathematical letters
+]
+
+fn is_unmeasured(c: Char) -> Bool {
+  Int(c) >= 0xbc and unmeasured_blocks.any(((first, last)) => first <= Int(c) <= last)
+}
+
 fn letter_width(c: Char) -> Int {
   match c {
     'a'..='z' => small_widths[Int(c) - 97]
@@ -123,7 +143,8 @@ fn letter_width(c: Char) -> Int {
     ' ' | '.' | ',' => 250
     '\u{301}' | '\u{3099}' => 0      // These are accents.
     '\u{3000}'..='\u{9fff}' => 1000  // Japanese is set in squares.
-    else => 500                      // That's a digit's width, and a fair guess for the rest.
+    _ if is_unmeasured(c) => 1500
+    else => 500  // That's a digit's width, and a fair guess for the rest.
   }
 }
 

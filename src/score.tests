@@ -1,3 +1,4 @@
+import unicode
 import unicode/wrapping
 import ./lettering
 import ./listener
@@ -422,6 +423,28 @@ test "a card of arrows keeps them all, and its quotes, in its frame" {
   text = "Lots: bed. \"{"→".repeat(20)}\""
   check_lettering(text)
   expect scenes_in(text)[0].words.join("") == "“{"→".repeat(20)}”"
+}
+
+type Repeats = Int where 1 <= it <= 60
+
+test "any letter or sign that hasn't been measured has room, in a name, a card and a caption" (
+  block: u8,
+  offset: u16,
+  count: Repeats,
+) {
+  (first, last) = reader.unmeasured_blocks[Int(block) % reader.unmeasured_blocks.size]
+  c = Char.of(u32(first + Int(offset) % (last - first + 1))) else panic("it isn't a character")
+
+  // The reader gives every character in those blocks a width, which a mark doesn't have.
+  if unicode.char_width(c) == 0 or c.is_space() { return }
+  said = each("{c}", "{c}o", "{c} ").repeat(count)
+  check_lettering("Lots: bed. “{said}” Sold bed to {said}")
+
+  // A lot's name is put in normal form, which splits a mark off a few letters.
+  name = said.trim().replace(" ", "_")
+  if unicode.is_letter(c) and unicode.nfc(name) == name {
+    check_lettering("Lots: {name}. {"{name} ".repeat(8)}. {name} meanwhile {name}")
+  }
 }
 
 test "a name of two words is large enough to read in a full frame, sold or not" {
