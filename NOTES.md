@@ -13,7 +13,7 @@ None.
 7. The same script and seed always make the same files.
 8. Nothing is sold twice, not even the house.
 9. Nothing inside a title card is ever played, sold or repeated.
-10. However words are broken into lines, none is lost, and none runs into another or out of its frame.
+10. However words are broken into lines, none is lost, and none runs into another or out of its frame, within the limit on widths that README.md gives. Too small is better than overlapping.
 11. The left hand never moves anything. Without it, the tune, gavels and cards fall at the same times, and the same lots are sold, unless that leaves a "Going" only breaths, which is a mistake.
 12. No piece hides another, and none touches the gavel or its block.
 13. The pedal takes no time. With a full stop in its place, the same notes are struck as hard, and they and everything else start at the same times.
@@ -51,6 +51,7 @@ None.
 - The music stops for a title card, for a second plus 40 ms a character, inner quotes included. The seed doesn't choose his words.
 - A card or a gavel's caption "breaks well at spaces" if no word is wider than half a line at size 14, which is about 21 letters on a card and 25 in a caption. Then it's never broken inside a word, even where that would bring it up to 14, so such a caption on two lines is at most 13.5.
 - Any other card or caption breaks at spaces too. Where a long word would then take it below size 14, the word is broken between characters, with no hyphen, and never between a letter and its accent. Words that are too many to fit at 14 are still set smaller. A lot's name under a tune is broken only between its words.
+- "Ordinary punctuation" takes in everyday signs such as £, €, °, § and №, and the full-width signs of Japanese. Fractions, arrows and pictures that aren't emoji, such as ♪, get generous room. An accent or a joiner takes none, and a capital gets a little more.
 - He has eight suspicions at most, so with more lots than that, some sales pass without a card.
 - The key sounds only where the script says so. Every sale ends with 2.5 seconds for the echo, shown as "The End".
 - Nothing is saved if the script has a mistake. The WAV is saved first, and stays if the SVG then can't be.

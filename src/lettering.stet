@@ -4,14 +4,58 @@ import unicode
 
 fn is_broad(c: Char) -> Bool { c.lower_ascii() is 'm' | 'w' | '@' | '%' | '&' | '—' | '…' }
 
+fn emoji_codes() -> Set<Int> {
+  ranges = unicode.property_ranges("Emoji") else panic("Unicode has that property")
+  var codes = Set<Int>()
+  for range in ranges.chunks(2) {
+    for code in range[0]..=range[1] { codes.add(code) }
+  }
+
+  codes
+}
+
+const emoji = emoji_codes()
+
+// Whether `c` is of a kind whose width has been measured: Latin, Cyrillic or Japanese writing,
+// their punctuation and everyday signs, or an emoji. A sign such as ↔ is an emoji only if the next
+// character asks for that.
+fn is_measured(c: Char, next: Char?) -> Bool {
+  match c {
+    '¼'..='¾' => return false
+    ' '..='ÿ' | '′' | '\u{2033}' | '‹' | '›' | '‼' | '⁉' | '€' | '№' | '−' => return true
+    '\u{2b0}'..='\u{2ff}' => return true    // Some languages' apostrophes and accents
+    '\u{2010}'..='\u{2027}' => return true  // Dashes, quotes and dots
+    '\u{ff61}'..='\u{ff9f}' => return true  // Half-width Japanese
+    else => {}
+  }
+
+  match unicode.script(c) {
+    :latin | :cyrillic | :han | :hiragana | :katakana => true
+    :common if unicode.char_width(c) == 2 => true  // Full-width signs, and most emoji
+    else => emoji.has(Int(c)) and (unicode.category(c) is :other_symbol or next == '\u{fe0f}')
+  }
+}
+
+const column_width = 0.52
+
+// The room for any other letter or sign. In Chromium, all but a handful are narrower than this.
+const generous_width = 1.5
+
 // Returns the width in units of the font's size.
 pub fn width(text: Str) -> F64 {
   letters = text.char_list()
-  0.52 * F64(unicode.display_width(text))
+  var total = column_width * F64(unicode.display_width(text))
     + 0.3 * F64(letters.count(unicode.is_upper) + letters.count(is_broad))
+  for at, letter in letters {
+    if is_measured(letter, letters.get(at + 1)) { continue }
+    columns = unicode.char_width(letter)
+    if columns > 0 { total += generous_width - column_width * F64(columns) }
+  }
+
+  total
 }
 
-const broad_letters: List<Char> = "æœωжмтфшщыюљњ".char_list()
+const broad_letters: List<Char> = "æœжмтфшщыюљњ".char_list()
 
 // How much wider than `width` says a character may be, as measured in Chromium.
 fn allowance(character: Str) -> F64 {
