@@ -257,6 +257,21 @@ test "Armenian and Georgian lots and a card of arrows reach the score" with scen
   })
 }
 
+test "a word with a joiner or a middle dot can be played and sold" with scenarios {
+  (persian, catalan, sinhala) = ("تخت\u{200c}خواب", "col·lecció", "ප්\u{200d}රධාන")
+  input = """
+    Lots: {persian}, {catalan}, {sinhala}
+    {sinhala} {catalan} {persian}. Sold, the {persian}! Going.
+    """
+  with_tool(() => {
+    svg = run_command("- --svg -", input: input).stdout
+    expect [persian, catalan, sinhala].map(name => svg.count(">{name}<")) == [3, 3, 3]
+    expect svg.contains(">The {persian}.<") and svg.count("<g class=\"hole\"") == 1
+    expect run_command("-", input: "{input}\n{catalan} \u{200c} {catalan}\n")
+      == failure(1, "line 3: expected the name of a lot, but found U+200C")
+  })
+}
+
 test "files that can't be used" with scenarios {
   with_tool(() => {
     expect run_command("x --wav a.wav") == failure(2, "\"x\": no such file or folder")
