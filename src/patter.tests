@@ -458,3 +458,40 @@ test "a # before a digit stays in a buyer's name, wherever it comes" (
   expect parse("Lots: crate0\nSold to {buyer}! Going. #{number} Key").calls.map(said => said.call)
     == [:sold(none, buyer), :going]
 }
+
+const syllables: List<Text> = ["col", "going", "the", "é", "7", "تخت", "ප්", "රධාන", "क्"]
+const joiners: List<Text> = ["\u{200c}", "\u{200d}", "·", "\u{200d}\u{200c}"]
+
+type Joints = List<(u8, u8)> where it.size >= 1
+
+test "any word with joiners inside it is one lot, and one at its edge isn't part of it" (
+  first: u8,
+  joints: Joints,
+) {
+  var name = choose(syllables, first)
+  for (joiner, syllable) in joints {
+    name += choose(joiners, joiner) + choose(syllables, syllable)
+  }
+
+  script = parse("Lots: bed {name}\n{name}- bed and {name}. Sold, the {name}, to {name}!")
+  expect script.lots == ["bed", name]
+  expect script.calls.map(said => said.call) == [row([play(1, 2), chord([0, 1])]), :sold(1, name)]
+  expect complaint("Lots: {name}\nSold to Ann, {name}").starts_with("2: a sale has to end")
+  expect complaint("Lots: {name}#") == "1: a comment needs a space before its #"
+
+  (joiner, shown) = each(("\u{200c}", "U+200C"), ("\u{200d}", "U+200D"), ("·", "'·'"))
+  stray = each("{name}{joiner}", "{joiner}{name}", "{name}{joiner} bed", "bed{joiner}, {name}")
+  expect complaint("Lots: {stray}") == "1: expected the name of a lot, but found {shown}"
+}
+
+test "no invisible character is quoted where a lot should be" {
+  ranges = unicode.category_ranges(each("Cc", "Cf")) else panic("it's a category")
+  for range in ranges.chunks(2) {
+    for code in range[0]..=range[1] {
+      c = Char.of(u32(code)) else panic("it isn't a character")
+      if c.is_space() { continue }
+      expect complaint("Lots: bed {c}")
+        == "1: expected the name of a lot, but found U+{code.hex(4).upper_ascii()}"
+    }
+  }
+}
