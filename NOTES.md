@@ -40,6 +40,7 @@ None.
 - A row can be repeated 291 times running, when a beat is down to a hundredth of a second. A sale can last about 13.5 hours, which is all that a WAV holds. More is refused, even if only the score is wanted.
 - A line ends with LF or CR LF. A lone CR is only a space, and doesn't end a row or a comment.
 - A "#" that touches a final apostrophe, underscore or digit touches a word. A buyer's name starts after "to", so `Sold to#12` is a mistake too. In a name, any alphabet's digit keeps the "#" before it.
+- A joiner or a middle dot is part of a lot's spelling, so the word without it is another lot. One at a word's edge is a mistake, outside a card, a comment or a buyer's name. Where a lot should be, a character that can't be seen is named by its code, as in U+200C.
 - The words of his patter (lots, going, once, twice, sold, gone, to, key, meanwhile, pedal) can't be lots. "A", "an", "the" and "and" are skipped in the list.
 - It's a mistake to sell a lot twice, to say "Going" before any row, or to say a bare "Sold" when the room has lots and the latest row's tune has none of them.
 - Rows, "Going", cards, the key and the pedal may follow the sale of the house.

@@ -82,9 +82,21 @@ fn is_word_char(c: Char) -> Bool {
   unicode.is_letter(c) or unicode.is_digit(c) or c is '_' | '\'' | '’' or is_mark(c)
 }
 
+// These are part of a word only when they're inside it.
+fn is_joiner(c: Char) -> Bool { c is '\u{200c}' | '\u{200d}' | '·' }
+
 fn is_dash(c: Char) -> Bool { c is '-' | '–' | '—' }
 fn is_stop(c: Char) -> Bool { c is '.' | '!' | '?' | ';' | '…' }
 fn is_quote(c: Char) -> Bool { c is '"' | '“' | '”' }
+
+fn first_char(text: Str) -> Char? { scan.new(text).peek() }
+
+// A character for a message: in quotes, or by its code if it can't be seen. U+2800 is a blank
+// braille cell.
+fn quoted(c: Char) -> Text {
+  is_visible = unicode.is_printable(c) and not unicode.is_default_ignorable(c) and c != '\u{2800}'
+  if is_visible { "'{c}'" } else { "U+{Int(c).hex(4).upper_ascii()}" }
+}
 
 // One line of a script, and how far it's been read.
 type Line { number: Int, scanner: Scanner, is_in_buyer: Bool = false }
@@ -96,7 +108,7 @@ fn Line.skip_spaces(edit self) { _ = @scanner.eat_chars_while(c => c.is_space())
 // A "#" begins a comment, unless it's in a buyer's name and just before a digit.
 fn Line.is_at_comment(self) -> Bool {
   after = @scanner.rest.strip_prefix("#") else return false
-  not (@is_in_buyer and scan.new(after).peek() is some(next) and unicode.is_digit(next))
+  not (@is_in_buyer and first_char(after) is some(next) and unicode.is_digit(next))
 }
 
 // Returns the next character that isn't a space, or none at a comment or the line's end.
@@ -111,7 +123,13 @@ fn Line.eat_colon(edit self) -> Bool { @peek() == ':' and @scanner.eat(":") }
 // Returns the next word in lower case, or "" if something else is next.
 fn Line.read_word(edit self) -> Text {
   @skip_spaces()
-  word = @scanner.eat_chars_while(is_word_char)
+  start = @scanner.offset()
+  while not @scanner.eat_chars_while(is_word_char).is_empty() {
+    (joiners, after) = unicode.split_prefix_where(@scanner.rest, is_joiner)
+    if first_char(after) is some(next) and is_word_char(next) { _ = @scanner.eat(joiners) }
+  }
+
+  word = @scanner.text_since(start)
 
   // Marks alone aren't a word. They may be the end of an emoji.
   if @is_at_comment() and not word.chars.all(is_mark) {
@@ -152,7 +170,7 @@ fn Line.read_name(edit self) -> Text {
   name = @read_word()
   if not name.is_empty() { return name }
   next = @peek() else fail @mistake("expected the name of a lot")
-  fail @mistake("expected the name of a lot, but found '{next}'")
+  fail @mistake("expected the name of a lot, but found {quoted(next)}")
 }
 
 fn Line.read_lot(edit self, lots: Lots) -> Lot {
@@ -268,10 +286,11 @@ fn Line.read_sale(edit self, lots: Lots) -> Call {
   :sold(lot, buyer)
 }
 
-// Reads a word of a buyer's name, along with the stop of one such as "Mr.".
+// Reads a word of a buyer's name, along with the stop of one such as "Mr." or "Ann·Mr.".
 fn Line.read_buyers_word(edit self) -> Text {
   word = @read_word()
-  if honorifics.has(word) { _ = @scanner.eat(".") }
+  (_, last_part) = unicode.split_suffix_where(word, c => not is_joiner(c))
+  if honorifics.has(last_part) { _ = @scanner.eat(".") }
   word
 }
 

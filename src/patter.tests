@@ -154,6 +154,7 @@ test "a lot that's spelled like a title is an afterthought only if the name ends
 test "only a title's stop is part of a buyer's name" {
   expect calls("Sold to J Smith. Sold to Capt. Lamp!")
     == [:sold(none, "J Smith"), :sold(none, "Capt"), row([play(2)])]
+  expect calls("Sold to Ann·Mr. Lamp!") == [:sold(none, "Ann·Mr. Lamp")]
   expect calls("Sold to Baker St! Going. Sold to Baker St. Going.")
     == [:sold(none, "Baker St"), :going, :sold(none, "Baker St. Going")]
 }
@@ -207,6 +208,7 @@ test "a mistake says where it is and what's wrong" {
   expect complaint("Lots: bed\nLots: lamp") == "2: he has listed the lots already"
   expect complaint("Lots: bed\n\nbed sofa") == "3: there's no sofa among the lots"
   expect complaint("Lots: bed\nbed * bed") == "2: expected the name of a lot, but found '*'"
+  expect complaint("Lots: bed\nbed \u{2800}") == "2: expected the name of a lot, but found U+2800"
   expect complaint("Lots: bed\nSold the") == "2: expected the name of a lot"
   expect complaint("Lots: bed\nbed, -") == "2: a dash has to follow the note that it holds"
   expect complaint("Lots: bed\nSold bed bed")
