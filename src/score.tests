@@ -287,7 +287,8 @@ test "a reader can follow both hands of any row, before and after a sale" (
 
   // The tune has the left hand's beats and more, and either hand may hold while the other moves.
   sale = "Sold {names[Int(sold) % lots]}"
-  text = "Lots: {names.join(" ")}\n{one} {other} Meanwhile: {other}. {sale}. Going. {one}"
+  going = if (first + second).all(((picks, _)) => picks.is_empty()) { "" } else { "Going." }
+  text = "Lots: {names.join(" ")}\n{one} {other} Meanwhile: {other}. {sale}. {going} {one}"
   check_reading(text)
   check_lettering(text)
 }
