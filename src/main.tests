@@ -272,6 +272,62 @@ test "a word with a joiner or a middle dot can be played and sold" with scenario
   })
 }
 
+test "a stop after Capt, or a quote inside straight ones, lets a lot be sold" with scenarios {
+  check_refused(
+    "Lots: bed, lamp, pike\nlamp bed. Sold to Capt. Pike!\nSold!\nSold, the pike!\n",
+    "line 4: that lot is sold already",
+  )
+  check_refused(
+    "Lots: bed, lamp\nlamp bed. \"Mine says \"sold\".\"\nSold, the bed!\n",
+    "line 3: that lot is sold already",
+  )
+}
+
+test "a space parts two lots, a quote ends a sale, and a lone CR ends nothing" with scenarios {
+  lines: List<Text> = [
+    "\u{feff}Lots: grandfather clock, bed",
+    "Gone: the grandfather, to Baker St. Going.",
+    "# a lone CR doesn't end this\rsofa",
+    "clock — bed, going once, going twice, sold to \"Lefty\"!",
+  ]
+  with_tool(() => {
+    expect run_command("-", input: "{lines.join("\r\n")}\r\n") == CommandResult {}
+    svg = saved("sale.svg").utf8_lossy()
+    expect (svg.count("<g class=\"note\""), svg.count("<g class=\"hole\"")) == (9, 0)
+    for words in ["The grandfather, to Baker St. Going.", "The bed.", "“Lefty”"] {
+      expect svg.contains(">{words}<")
+    }
+  })
+}
+
+test "a lot matches in either case, unless its capitals spell it differently" with scenarios {
+  check_refused(
+    "Lots: the bed, an Étagère and a fußbank\nBED ÉTAGÈRE Fußbank\nFUSSBANK\n",
+    "line 3: there's no fussbank among the lots",
+  )
+}
+
+test "a 53rd lot and a 292nd Going are refused" with scenarios {
+  check_refused(
+    "Lots: {List.filled_by(53, lot => "crate{lot}").join(", ")}\n",
+    "line 1: the piano has notes for only 52 lots",
+  )
+  check_refused(
+    "Lots: bed\nbed.\n{"Going. ".repeat(291)}\nGoing.\n",
+    "line 4: he can't go any faster, so write the row again to slow him down",
+  )
+}
+
+test "neither file is saved if the score is the script, or the sound can't be" with scenarios {
+  with_tool(() => {
+    expect run_command("in --wav a.wav --svg ./in") == failure(2, "that would overwrite the script")
+    expect run_command("in --wav x/a.wav --svg a.svg")
+      == failure(3, "\"x/a.wav\": no such file or folder")
+    expect read_file_bytes("a.wav") is none and read_file_bytes("a.svg") is none
+    expect read_file("in") == script
+  })
+}
+
 test "files that can't be used" with scenarios {
   with_tool(() => {
     expect run_command("x --wav a.wav") == failure(2, "\"x\": no such file or folder")

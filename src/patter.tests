@@ -170,8 +170,23 @@ test "a # that touches a word is the mistake, whatever else cutting it off would
     "Lots: c. Sold to Ann#",
     "Lots: c. Sold to bidder #1#",
     "Lots: c. Sold to Ann! c#1",
+    "c#",
+    "Lots: c. and#",
+    "Lots: c. c and going#",
+    "Lots: c. c meanwhile going#",
+    "Lots: c. c meanwhile c c going#",
+    "Lots: c. Sold c c#",
+    "Lots: c. Sold to#12",
+    "Lots: c. Sold to Ann, going#",
   )
   expect complaint(said) == "1: a comment needs a space before its #"
+}
+
+test "a mistake that comes before a # is reported first" {
+  expect complaint("Lots: c c d#") == "1: the c is listed twice"
+  expect complaint("Lots: c. {each("once", "twice", "to")} c#").starts_with("1: there's no ")
+  expect complaint("Lots: c. Sold to Ann, {each("going#1", "going Bob#", "c, Bob#")}")
+    == "1: a sale has to end its sentence, as in: Sold, the lamp!"
 }
 
 test "only a buyer's name keeps a # before a digit" {

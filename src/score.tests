@@ -457,6 +457,13 @@ test "a name of two words is large enough to read in a full frame, sold or not" 
   expect full.flat_map(picture => picture.spans).filter(span => span.size < least) == []
 }
 
+// Eight letters of 1.5 would fit in 138 at size 11.5, but the sum of their widths isn't exact.
+test "a name keeps its size to the hundredth, where that depends on rounding" {
+  name = "ω".repeat(8)
+  pictures = reader.read(svg_of(sale_of("Lots: {name}. {name}-- {name}----")))
+  expect pictures[1].spans.map(span => span.size) == [11.49, 15.0]
+}
+
 type Letters = Int where 1 <= it <= 14
 type Name = List<(u8, Letters)> where 1 <= it.size <= 5
 type RowBeats = Int where 1 <= it <= 8
