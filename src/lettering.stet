@@ -1,8 +1,47 @@
-// Guesses how much room words need, and breaks them into lines. The guess is generous, since the
-// viewer picks the font.
+// Guesses how wide words are, since the viewer picks the font. Every width here is in units of the
+// font's size. To set words in a frame, use typesetting.stet, which chooses the guess.
 import unicode
 
-fn is_broad(c: Char) -> Bool { c.lower_ascii() is 'm' | 'w' | '@' | '%' | '&' | '—' | '…' }
+pub type Guess =
+  | usual  // A run of very broad letters, Cyrillic or symbols can be wider than this.
+  | safe   // This allows for those too.
+
+// Every character starts with this much for each column that it would take in a terminal.
+const column_width = 0.52
+
+// Both guesses add this for a capital, and again for a broad character, so "M" has it twice.
+const broad_extra = 0.3
+
+// Both guesses give this to a letter or sign that hasn't been measured. In Chromium, all but a
+// handful are narrower.
+const generous_width = 1.5
+
+// Only the safe guess uses these three, which were measured in Chromium.
+const very_broad_extra = 0.42
+const cyrillic_extra = 0.03
+const symbol_width = 1.25  // An emoji is this wide, and any other symbol gets as much.
+
+type Breadth = ordinary | broad | very_broad
+
+fn breadth(c: Char) -> Breadth {
+  match c {
+    'm' | 'w' | 'M' | 'W' | '@' | '%' | '&' | '—' | '…' => :broad
+    'æ' | 'œ' | 'ж' | 'м' | 'т' | 'ф' | 'ш' | 'щ' | 'ы' | 'ю' | 'љ' | 'њ' => :very_broad
+    'Æ' | 'Œ' | 'Ж' | 'М' | 'Т' | 'Ф' | 'Ш' | 'Щ' | 'Ы' | 'Ю' | 'Љ' | 'Њ' => :very_broad
+    else => :ordinary
+  }
+}
+
+// How many times the text gets `broad_extra`.
+fn count_broad(text: Str) -> Int {
+  var count = 0
+  for c in text.chars {
+    if unicode.is_upper(c) { count += 1 }
+    if breadth(c) is :broad { count += 1 }
+  }
+
+  count
+}
 
 fn emoji_codes() -> Set<Int> {
   ranges = unicode.property_ranges("Emoji") else panic("Unicode has that property")
@@ -36,100 +75,33 @@ fn is_measured(c: Char, next: Char?) -> Bool {
   }
 }
 
-const column_width = 0.52
+// What brings a character up to the generous width, if it needs that. An accent takes no room.
+fn generous_extra(c: Char, next: Char?) -> F64 {
+  if is_measured(c, next) { return 0.0 }
+  columns = unicode.char_width(c)
+  if columns == 0 { 0.0 } else { generous_width - column_width * F64(columns) }
+}
 
-// The room for any other letter or sign. In Chromium, all but a handful are narrower than this.
-const generous_width = 1.5
+// What the safe guess adds for one of the characters that a person sees.
+fn safe_extra(character: Str) -> F64 {
+  first = character.char_list()[0]
+  if unicode.category(first) is :other_symbol {
+    return max(0.0, symbol_width - width(character, :usual))
+  }
 
-// Returns the width in units of the font's size.
-pub fn width(text: Str) -> F64 {
+  if breadth(first) is :very_broad { return very_broad_extra }
+  if unicode.script(first) is :cyrillic { cyrillic_extra } else { 0.0 }
+}
+
+// A width is the text's columns, plus each kind of extra. Adding them up in another order would
+// round differently, and change the size of some names by a hundredth.
+pub fn width(text: Str, guess: Guess) -> F64 {
+  columns = unicode.display_width(text)
+  var total = column_width * F64(columns) + broad_extra * F64(count_broad(text))
+  if text.is_ascii() { return total }  // It has none of the other extras.
+
   letters = text.char_list()
-  var total = column_width * F64(unicode.display_width(text))
-    + 0.3 * F64(letters.count(unicode.is_upper) + letters.count(is_broad))
-  for at, letter in letters {
-    if is_measured(letter, letters.get(at + 1)) { continue }
-    columns = unicode.char_width(letter)
-    if columns > 0 { total += generous_width - column_width * F64(columns) }
-  }
-
+  for at, letter in letters { total += generous_extra(letter, letters.get(at + 1)) }
+  if guess is :safe { total += unicode.graphemes(text).map(safe_extra).sum() }
   total
-}
-
-const broad_letters: List<Char> = "æœжмтфшщыюљњ".char_list()
-
-// How much wider than `width` says a character may be, as measured in Chromium.
-fn allowance(character: Str) -> F64 {
-  first = unicode.lower_char(character.char_list()[0])
-  if unicode.category(first) is :other_symbol { return max(0.0, 1.25 - width(character)) }
-  if broad_letters.has(first) { return 0.42 }
-  if unicode.script(first) is :cyrillic { 0.03 } else { 0.0 }
-}
-
-// A wider guess, which also allows for emoji and the broad letters of other languages.
-pub fn safe_width(text: Str) -> F64 {
-  if text.is_ascii() { return width(text) }
-  width(text) + unicode.graphemes(text).map(allowance).sum()
-}
-
-// Breaks the text between two words, where that leaves its wider line narrowest. Returns none if it
-// doesn't have two words.
-pub fn halves(text: Str) -> List<Text>? {
-  words = text.words().list()
-  if words.size < 2 { return none }
-
-  // Both lines are measured with one space too many, which doesn't change the best place.
-  widths = words.map(word => safe_width("{word} "))
-  var best = 1, above = 0.0, below = widths.sum(), narrowest = F64.infinity()
-  for at in 1..words.size {
-    above += widths[at - 1]
-    below -= widths[at - 1]
-    if max(above, below) < narrowest { (best, narrowest) = (at, max(above, below)) }
-  }
-
-  [words[..best].join(" "), words[best..].join(" ")]
-}
-
-expect halves("old oak writing desk") == ["old oak", "writing desk"]
-expect halves(" a  b ") == ["a", "b"]
-expect halves(each("", " ", "bed", " bed")) is none
-
-// Lines as they're being filled. Each is `room` wide, and the last has `used` of that taken.
-type Filler { room: F64, measure: fn(Str) -> F64, lines: List<Text> = [], used: F64 = 0.0 }
-
-// Adds a piece after a gap on the last line, or else with no gap on a new one.
-fn Filler.add(edit self, gap: Str, piece: Str) {
-  @used += @measure(gap) + @measure(piece)
-  if @used <= @room and edit @lines.last() is some(line) {
-    line.add("{gap}{piece}")
-  } else {
-    @lines.push(piece)
-    @used = @measure(piece)
-  }
-}
-
-// Fills lines that are `room` wide, and returns none if that takes more than `max_lines`. A word
-// that's wider than `widest_whole` may be broken between the characters that a person sees. What's
-// too wide for a line and can't be broken has one to itself.
-pub fn wrap(
-  text: Str,
-  room: F64,
-  max_lines: F64,
-  widest_whole: F64,
-  take measure: fn(Str) -> F64,
-) -> List<Text>? {
-  var filler = Filler { room, measure }
-  for word in text.words() {
-    pieces: List<Str> = if measure(word) > widest_whole {
-      unicode.graphemes(word).list()
-    } else {
-      [word]
-    }
-
-    for at, piece in pieces {
-      filler.add(if at == 0 { " " } else { "" }, piece)
-      if F64(filler.lines.size) > max_lines { return none }
-    }
-  }
-
-  filler.lines
 }

@@ -1,71 +1,15 @@
 // Draws the frames that interrupt the tune: the gavel, title cards, his door and the end.
 import markup
 import ./furniture
-import ./lettering
 import ./sale { Cue, Sale }
 import ./scale { Lot }
 import ./silhouettes
+import ./typesetting { Block, TextBox, line_spacing }
 
 pub const definitions: Html = embed "scenes.svg"
 
-// Where words go: the box is centered across the frame, and at the height `middle`.
-data TextBox {
-  middle: F64,
-  width: F64,
-  height: F64,
-  largest_size: F64,
-  measure: fn(Str) -> F64 = lettering.width,
-}
-
-const line_spacing = 1.3
-const shrinkage = 0.92  // Each size that's tried is this much of the one before.
-const readable_size = 14.0
-
-// Returns the words in lines, if they fit in the box at this size.
-fn lines_at(words: Str, box: TextBox, size: F64, widest_whole: F64) -> List<Text>? {
-  max_lines = box.height / (line_spacing * size)
-  lines = try lettering.wrap(words, box.width / size, max_lines, widest_whole, box.measure)
-  if lines.all(line => size * box.measure(line) <= box.width) { lines } else { none }
-}
-
-// Returns the words in lines that fit in the box, and their font size.
-fn fit(words: Str, box: TextBox) -> (List<Text>, F64) {
-  var size = box.largest_size, readable_sizes = List<F64>()
-  while size > readable_size {
-    readable_sizes.push(size)
-    size *= shrinkage
-  }
-
-  // A word is long if two of it couldn't share a line at the readable size. Text with no long word
-  // breaks well at spaces, so it keeps to the usual sizes and is never broken anywhere else.
-  room = box.width / readable_size
-  long = room / 2.0
-  if words.words().any(word => box.measure(word) > long) { readable_sizes.push(readable_size) }
-
-  // To be readable, it breaks no word, or else those that are wider than a line, or else all the
-  // long ones.
-  for widest_whole in [F64.infinity(), room, long] {
-    for readable in readable_sizes {
-      if lines_at(words, box, readable, widest_whole) is some(lines) { return (lines, readable) }
-    }
-  }
-
-  // There's too much to be readable, so it only breaks a word that's wider than a line.
-  loop {
-    if lines_at(words, box, size, box.width / size) is some(lines) { return (lines, size) }
-    size *= shrinkage
-  }
-}
-
-// The margins around a box have room for a few broad letters. More than that need the safe guess.
-fn fit_in_frame(words: Str, box: TextBox) -> (List<Text>, F64) {
-  (lines, size) = fit(words, box)
-  if lines.all(line => size * lettering.safe_width(line) < 400.0) { return (lines, size) }
-  fit(words, TextBox { ..box, measure: lettering.safe_width })
-}
-
 fn draw_words(words: Str, box: TextBox) -> List<Html> {
-  (lines, size) = fit_in_frame(words, box)
+  Block { lines, size, .. } = typesetting.set_in_box(words, box)
   top = box.middle - line_spacing * size * F64(lines.size - 1) / 2.0 + 0.3 * size
   var drawn = List<Html>()
   for index, line in lines {
@@ -136,7 +80,7 @@ pub fn gavel(sale: Sale, cue: Cue, lot: Lot?, buyer: Str) -> Html {
 test "a long card is set smaller, and loses no words" {
   (words, gap) =
     each(("Oh.", " "), ("Any advance? ".repeat(200).trim(), " "), ("W".repeat(500), ""))
-  (lines, size) = fit(words, card_box)
+  Block { lines, size, .. } = typesetting.set_in_box(words, card_box)
   expect (size == 27.0) == (words == "Oh.")
   expect lines.join(gap) == words
 }

@@ -468,9 +468,11 @@ type Letters = Int where 1 <= it <= 14
 type Name = List<(u8, Letters)> where 1 <= it.size <= 5
 type RowBeats = Int where 1 <= it <= 8
 
+fn usual_width(text: Str) -> F64 { lettering.width(text, :usual) }
+
 // The largest size, in hundredths, at which these lines fit across this much of the floor.
 fn hundredths_for(lines: [Text], room: Int) -> F64 {
-  widest = lines.map(lettering.width).max() else panic("there are no lines")
+  widest = lines.map(usual_width).max() else panic("there are no lines")
   min(1500.0, (100.0 * F64(room) / widest).floor())
 }
 
@@ -527,8 +529,8 @@ table Place | width: F64 | height: F64 | largest_size: F64 {
 fn set_at_spaces(shown: Str, place: Place) -> (List<Text>, F64) {
   var size = place.largest_size
   loop {
-    lines = wrapping.at_spaces(shown, place.width / size, lettering.width)
-    is_narrow = lines.all(line => size * lettering.width(line) <= place.width)
+    lines = wrapping.at_spaces(shown, place.width / size, usual_width)
+    is_narrow = lines.all(line => size * usual_width(line) <= place.width)
     if is_narrow and F64(lines.size) * 1.3 * size <= place.height { return (lines, size) }
     size *= 0.92
   }
@@ -555,7 +557,7 @@ fn check_breaking(said: Str, place: Place) {
   expect rest == ""
 
   // Words that break well at spaces are broken only there, and nothing is made smaller.
-  widths = shown.words().map(lettering.width)
+  widths = shown.words().map(usual_width)
   (whole_lines, whole_size) = set_at_spaces(shown, place)
   expect size > whole_size - 0.01
   if whole_size >= 14.0 or widths.all(width => 14.0 * width <= place.width / 2.0) {
@@ -565,14 +567,14 @@ fn check_breaking(said: Str, place: Place) {
   // If there's room at size 14 for every word to stay whole, they all do.
   room = place.width / 14.0
   rows = (place.height / (1.3 * 14.0)).floor()
-  at_14 = wrapping.at_spaces(shown, room, lettering.width)
+  at_14 = wrapping.at_spaces(shown, room, usual_width)
   if F64(at_14.size) <= rows and widths.all(width => width <= room) {
     expect lines.join(" ") == shown
   }
 
   // Long words are at least size 14 if there's room, allowing for a gap at the end of each line.
-  are_long = said.words().all(word => lettering.width(word) > room / 2.0)
-  if are_long and lettering.width(shown) <= rows * (room - 1.9) { expect size >= 14.0 }
+  are_long = said.words().all(word => usual_width(word) > room / 2.0)
+  if are_long and usual_width(shown) <= rows * (room - 1.9) { expect size >= 14.0 }
 }
 
 const characters: List<Text> = ["a", "W", "箪", "e\u{301}", "か\u{3099}"]

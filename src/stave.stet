@@ -4,11 +4,11 @@ import markup
 import ./bays { Bay }
 import ./frames
 import ./furniture
-import ./lettering
 import ./patter { Beats, Lots }
 import ./sale { Cue, Heading, Samples, Stroke }
 import ./scale { Lot }
 import ./silhouettes
+import ./typesetting { Block }
 
 const tune_width = 368
 
@@ -104,26 +104,10 @@ fn draw_note(stroke: Stroke, lot: Lot, beats: Beats, lots: Lots, slot: Slot) -> 
   timed(if is_sold { "hole" } else { "note" }, stroke.start, stroke.length, drawing)
 }
 
-fn widest(lines: [Text]) -> F64 {
-  lines.map(lettering.safe_width).max() else panic("there are no lines")
-}
-
-fn name_size(lines: [Text], slot: Slot) -> F64 {
-  min(15.0, (100.0 * F64(slot.width) / widest(lines)).floor() / 100.0)
-}
-
-// A name takes two lines only if that lets it be larger.
-fn name_lines(name: Str, slot: Slot) -> List<Text> {
-  whole: List<Text> = [furniture.spoken(name)]
-  halves = lettering.halves(whole[0]) else return whole
-  if name_size(halves, slot) > name_size(whole, slot) { halves } else { whole }
-}
-
 // A name is centered on `x`, under its piece, unless it would then reach out of its slot.
 fn draw_name(name: Str, is_sold: Bool, x: Int, slot: Slot) -> List<Html> {
-  lines = name_lines(name, slot)
-  size = name_size(lines, slot)
-  middle = max(F64(x), F64(slot.left) + size * widest(lines) / 2.0)
+  Block { lines, size, width } = typesetting.set_name(furniture.spoken(name), F64(slot.width))
+  middle = max(F64(x), F64(slot.left) + width / 2.0)
   style = if is_sold { "struck" } else { "spoken" }
 
   // The floor runs from 258 to 300, which is room for two lines of the largest size.
