@@ -1,8 +1,8 @@
-import ./patter
+import ./scripts { sale_of }
 
 // The beats in each frame between the list of lots and the end.
 fn beats_in_frames(text: Str) -> List<Int> {
-  cues = sale.conduct(patter.parse("Lots: bed.\n{text}")).cues
+  cues = sale_of("Lots: bed.\n{text}").cues
   shots = cut(cues)
   expect shots.flat_map(shot => cues[shot.first..shot.end].list()) == cues
   shots[1..shots.size - 1].map(shot => cues[shot.first..shot.end].filter_map(beats).sum())

@@ -1,6 +1,7 @@
 // These tests run the real main on a simulated machine.
 import server/scenarios { CommandResult, read_file, read_file_bytes, run_command, write_file }
 import ./reader
+import ./scripts { crates, sale_of }
 
 const script = "Lots: bed, lamp.\nlamp bed\n"
 
@@ -308,10 +309,7 @@ test "a lot matches in either case, unless its capitals spell it differently" wi
 }
 
 test "a 53rd lot and a 292nd Going are refused" with scenarios {
-  check_refused(
-    "Lots: {List.filled_by(53, lot => "crate{lot}").join(", ")}\n",
-    "line 1: the piano has notes for only 52 lots",
-  )
+  check_refused("Lots: {crates(53).join(", ")}\n", "line 1: the piano has notes for only 52 lots")
   check_refused(
     "Lots: bed\nbed.\n{"Going. ".repeat(291)}\nGoing.\n",
     "line 4: he can't go any faster, so write the row again to slow him down",
@@ -368,7 +366,7 @@ test "a file that's named for both is left as it was" with scenarios {
 
 // The sound and the score that the command should make of `script`.
 fn files_for(seed: u64) -> (List<u8>, List<u8>) {
-  performance = sale.conduct(patter.parse(script))
+  performance = sale_of(script)
   var wav = List<u8>(), svg = List<u8>()
   soundtrack.write(performance, seed, piece => wav.extend(piece))
   score.write(performance, seed, piece => svg.extend(piece))

@@ -1,3 +1,5 @@
+import ./scripts { crates }
+
 fn calls(text: Str) -> List<Call> {
   parse("Lots: wardrobe, bed, lamp.\n{text}").calls.map(said => said.call)
 }
@@ -233,7 +235,7 @@ test "a mistake says where it is and what's wrong" {
 }
 
 test "there can be as many lots as the piano has notes" {
-  names = List.filled_by(53, i => "crate{i}")
+  names = crates(53)
   expect parse("Lots: {names[..52].join(", ")}").lots.size == 52
   expect complaint("Lots: {names.join(", ")}") == "1: the piano has notes for only 52 lots"
 }
@@ -374,7 +376,7 @@ test "what's written is what's read, however it's punctuated and for a list of a
   lots: scale.LotCount,
   sentences: List<(Sentence, u8)>,
 ) {
-  names = List.filled_by(lots, lot => "crate{lot}")
+  names = crates(lots)
   var text = "Lots: {names.join(", ")}", expected = List<Said>(), line = 1
   for (sentence, pick) in sentences {
     (words, call) = written(sentence, lots)
@@ -437,7 +439,7 @@ test "no patter or lot is lost in a buyer's name, wherever it comes" (
     :lot(article, lot) => "{choose(["", "a ", "an ", "The "], article)}Crate{Int(lot) % lots}"
   }
 
-  names = List.filled_by(lots, lot => "crate{lot}")
+  names = crates(lots)
   buyer = "{each("Ann", "Mr.", "")}{described(before)}{each(", ", ",", " ,, ")}{words}"
   sale = "Sold to {buyer}{described(after)}{choose(sale_endings, ending)}"
   expect complaint("Lots: {names.join(", ")}\n{sale}")

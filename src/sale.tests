@@ -1,11 +1,12 @@
 import ./listener { lone_note }
+import ./scripts { after_listing, sale_of }
 
-fn sale_of(text: Str) -> Sale { conduct(patter.parse("Lots: bed, chair, lamp.\n{text}")) }
+fn with_three_lots(text: Str) -> Sale { sale_of("Lots: bed, chair, lamp.\n{text}") }
 
 // Spells out the cues between the list of lots and the end, with holes in parentheses.
 fn heard(text: Str) -> Text {
-  sale = sale_of(text)
-  sale.cues[5..sale.cues.size - 1].filter_map(cue => spell(sale, cue)).join(" ")
+  sale = with_three_lots(text)
+  after_listing(sale).filter_map(cue => spell(sale, cue)).join(" ")
 }
 
 fn spell_stroke(sale: Sale, stroke: Stroke) -> Text {
@@ -30,12 +31,12 @@ fn spell(sale: Sale, cue: Cue) -> Text? {
 }
 
 fn refusal(text: Str) -> (Int, Text)? {
-  _ = sale_of(text) catch Mistake(mistake) { return (mistake.line, mistake.message) }
+  _ = with_three_lots(text) catch Mistake(mistake) { return (mistake.line, mistake.message) }
   none
 }
 
 test "each lot sounds once as he lists it" {
-  sale = sale_of("")
+  sale = with_three_lots("")
   expect sale.cues.filter_map(cue => spell(sale, cue))
     == ["bed:14700", "chair:14700", "lamp:14700", ",:14700"]
 }
@@ -96,7 +97,7 @@ test "the house is sold only once" {
 test "a beat can't shrink to a click, and a sale has to fit in a WAV" {
   expect heard("bed{" going".repeat(291)}").ends_with("bed:442 bed:441")
   expect refusal("bed{" going".repeat(292)}") == (2, Refusal.too_fast.message)
-  expect sale_of("bed{"-".repeat(146_074)}").length > max_samples - 14_700
+  expect with_three_lots("bed{"-".repeat(146_074)}").length > max_samples - 14_700
   expect refusal("bed{"-".repeat(146_076)}") == (2, Refusal.too_long.message)
 }
 
@@ -139,8 +140,8 @@ test "a sale agrees with a plain model" (remarks: List<Remark>) {
 
 // Spells out the left hand of each row and each "Going", from the first beat of its row.
 fn left_hands(text: Str) -> List<Text> {
-  sale = sale_of(text)
-  sale.cues[5..].filter_map(cue => {
+  sale = with_three_lots(text)
+  after_listing(sale).filter_map(cue => {
     :heading(_, left) = cue.event else return none
     some(left.map(stroke => "{stroke.start - cue.start} {spell_stroke(sale, stroke)}").join(", "))
   })
@@ -269,8 +270,8 @@ test "the left hand agrees with a plain model, and never moves anything" (said: 
     }
   }
 
-  sale = sale_of(both)
-  headings = sale.cues[5..].filter(cue => cue.event is :heading(_, _))
+  sale = with_three_lots(both)
+  headings = after_listing(sale).filter(cue => cue.event is :heading(_, _))
   expect headings.size == expected.size
   for at, (beat, words) in expected { expect beats_played(sale, headings[at], beat) == words }
   expect Set.of(sale.sold.map(lot => Piece.all[lot])) == gone
@@ -286,7 +287,7 @@ test "the left hand agrees with a plain model, and never moves anything" (said: 
   if needs_left_hand {
     expect refusal(alone)?.1 == Refusal.only_breaths.message
   } else {
-    expect silenced == sale_of(alone).cues
+    expect silenced == with_three_lots(alone).cues
   }
 }
 
@@ -303,7 +304,7 @@ test "Going keeps getting faster across a change of pedal" {
 }
 
 // Where the pedal is in each cue after the list of lots.
-fn pedals(text: Str) -> List<Pedal> { sale_of(text).cues[5..].map(cue => cue.pedal) }
+fn pedals(text: Str) -> List<Pedal> { after_listing(with_three_lots(text)).map(cue => cue.pedal) }
 
 test "each cue has the pedal as he last put it" {
   (first, second) = (Pedal.down(5 * 14_700), Pedal.down(5 * 14_700 + 13_230))
@@ -329,7 +330,7 @@ const sentences: List<Text> = [
 
 // The cues of a script, with no regard to the pedal, or else why it's refused.
 fn timing(text: Str) -> (List<Cue>, Text) {
-  sale = sale_of(text) catch Mistake(mistake) { return ([], mistake.message) }
+  sale = with_three_lots(text) catch Mistake(mistake) { return ([], mistake.message) }
   (sale.cues.map(cue => Cue { ..cue, pedal: :up }), "")
 }
 
@@ -355,7 +356,8 @@ test "with a full stop in the pedal's place, everything happens at the same time
 }
 
 fn cards(text: Str) -> List<Text> {
-  sale_of(text).cues.filter_map(cue => if cue.event is :card(words) { some(words) } else { none })
+  with_three_lots(text).cues
+    .filter_map(cue => if cue.event is :card(words) { some(words) } else { none })
 }
 
 test "a title card interrupts after a sale, unless the script has its own" {
@@ -366,20 +368,20 @@ test "a title card interrupts after a sale, unless the script has its own" {
 
 test "a card, a gavel, the key and the end each take their time" {
   // The card has five characters in six bytes.
-  lengths = sale_of("Sold bed. \"Olé!?\" Key").cues[5..].map(cue => cue.length)
+  lengths = after_listing(with_three_lots("Sold bed. \"Olé!?\" Key")).map(cue => cue.length)
   expect lengths == [1500, 1200, 3200, 2500].map(ms => 441 * ms / 10)
 }
 
 test "a word that a card quotes isn't a row, and its quotes take time to read" {
   card = "“Mine says \"bed\".”"
   expect refusal("{card}\nGoing.") == (3, Refusal.no_row.message)
-  expect sale_of(card).cues[5].length == 441 * (1000 + 40 * 16) / 10
+  expect after_listing(with_three_lots(card))[0].length == 441 * (1000 + 40 * 16) / 10
 }
 
 const sample: [u8] = embed "../samples/house-clearance.txt"
 
 test "the sample ends with only the gavel and his door key" {
-  sale = conduct(patter.parse(sample.utf8_lossy()))
+  sale = sale_of(sample.utf8_lossy())
   last_note =
     sale.cues.find_last_where(cue => lone_note(cue) is not none) else panic("there are notes")
   ending = sale.cues[last_note + 1..].filter(

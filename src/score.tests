@@ -2,11 +2,9 @@ import unicode
 import unicode/wrapping
 import ./lettering
 import ./listener
-import ./patter
 import ./reader { Area, Mark, Picture, Span, between }
 import ./scale { LotCount }
-
-fn sale_of(text: Str) -> Sale { sale.conduct(patter.parse(text)) }
+import ./scripts { crates, sale_of }
 
 fn svg_of(sale: Sale, seed: u64 = 1) -> Text {
   var bytes = List<u8>()
@@ -204,8 +202,6 @@ fn check_reading(text: Str) {
   expect pieces.map(piece => piece.y)
     == marks_heard(sale).filter_map(mark => heights[try sale.lots.find(mark.name)])
 }
-
-fn crates(count: Int) -> List<Text> { List.filled_by(count, lot => "crate{lot}") }
 
 type Holds = Int where 0 <= it <= 20
 type Others = List<u8> where it.size <= 3

@@ -1,8 +1,6 @@
 import math { tau }
 import ./listener { is_lone_hole, lone_note }
-import ./patter
-
-fn sale_of(text: Str) -> Sale { sale.conduct(patter.parse(text)) }
+import ./scripts { after_listing, crates, sale_of }
 
 // Reads 16-bit samples as levels from -1 to 1.
 fn levels_in(samples: [u8]) -> List<F64> {
@@ -43,8 +41,6 @@ test "each note is heard at its own time and pitch" {
     expect five_pitches.find_max_by(hertz => strength(during(levels, cue), hertz)) == note.lot
   }
 }
-
-fn crates(count: Int) -> List<Text> { List.filled_by(count, lot => "crate{lot}") }
 
 // Which of the piano's 88 keys these levels begin with, from 0 for the lowest A. Each is given
 // twenty cycles, which is enough to tell it from the next.
@@ -189,6 +185,13 @@ fn mix(sale: Sale, seed: u64) -> List<F64> {
   levels_in(bytes)
 }
 
+fn check_mix(text: Str) {
+  sale = sale_of(text)
+  (levels, expected) = (record(sale, 5), mix(sale, 5))
+  expect levels.size == expected.size
+  expect sale.cues.filter(cue => during(levels, cue) != during(expected, cue)) == []
+}
+
 // room.tests shows that each of these rooms rings for longer than the last.
 test "every sound of a long sale is in the WAV, and each gavel lands in an emptier room" {
   set_time_limit(120s)
@@ -196,11 +199,7 @@ test "every sound of a long sale is in the WAV, and each gavel lands in an empti
   sales = names
     .map(name => "{name} crate0 crate51 crate30 and crate7 and crate20. Sold {name}.")
     .join(" ")
-  sale =
-    sale_of("Lots: {names.join(" ")}. crate9 -,{" going".repeat(291)}. {sales} Going. Sold. Key")
-  (levels, expected) = (record(sale, 5), mix(sale, 5))
-  expect levels.size == expected.size
-  expect sale.cues.filter(cue => during(levels, cue) != during(expected, cue)) == []
+  check_mix("Lots: {names.join(" ")}. crate9 -,{" going".repeat(291)}. {sales} Going. Sold. Key")
 }
 
 test "a note is heard to its last beat, however long or quick" {
@@ -258,16 +257,13 @@ test "a sale takes just its own note out of a chord, and the rest are as long an
 
 test "both hands are in the WAV, with their own notes at their own times" {
   set_time_limit(120s)
-  sale = sale_of(
+  check_mix(
     five_lots + each(
       "lamp - chair clock -\nMeanwhile, wardrobe bed and clock -\nSold, the bed!\nGoing. lamp",
       "lamp{"-".repeat(20)} , meanwhile: , lamp bed{"-".repeat(18)}. Key. Going. \"Oh.\"",
       "bed and lamp , , meanwhile bed and lamp -. Sold.{" Going.".repeat(291)}",
     )
   )
-  (levels, expected) = (record(sale, 5), mix(sale, 5))
-  expect levels.size == expected.size
-  expect sale.cues.filter(cue => during(levels, cue) != during(expected, cue)) == []
 }
 
 test "the left hand has the tune's pitch, and is softer" {
@@ -323,7 +319,7 @@ fn strengths(levels: [F64], cue: Cue, from: F64, to: F64) -> List<F64> {
 test "a broken chord gathers, and hangs under a card, the key or the end" {
   said = "wardrobe clock lamp , {each("\"Do I hear more?\"", "Key", "")}"
   (pedaled, plain) = (sale_of("{five_lots}Pedal down. {said}"), sale_of("{five_lots}{said}"))
-  after = plain.cues[12]
+  after = after_listing(plain)[5]
   ringing = strengths(record(pedaled), after, 0.0, 0.2)
   echo = strengths(record(plain), after, 0.0, 0.2)
   for lot in [0, 2, 4] {
@@ -342,7 +338,8 @@ test "repeats under the pedal don't pile up, at any tempo or from one hand to th
   )
   peaks = ["Pedal down", "#"].map(pedal => {
     sale = sale_of("{five_lots}{pedal}\n{said}")
-    record(sale)[sale.cues[7].start..].map(level => level.abs()).max() else panic("it's empty")
+    record(sale)[after_listing(sale)[0].start..].map(level => level.abs()).max()
+      else panic("it's empty")
   })
 
   expect peaks[0] < 1.4 * peaks[1]
@@ -363,19 +360,12 @@ test "a ringing lot is silent from its gavel on, in either hand" {
 }
 
 test "an unsold lot rings on through another's gavel, and isn't hushed with the echo" {
-  gavel = sale_of("{five_lots}Pedal down. lamp. Sold bed").cues[9]
+  gavel = after_listing(sale_of("{five_lots}Pedal down. lamp. Sold bed"))[2]
   ringing = record(sale_of("{five_lots}Pedal down. lamp. Sold bed"))
   held = record(sale_of("{five_lots}lamp{"-".repeat(9)}"))
   for (from, to) in [(0.2, 0.3), (1.0, 1.5)] {
     expect 0.7 < strengths(ringing, gavel, from, to)[4] / strengths(held, gavel, from, to)[4] < 1.4
   }
-}
-
-fn check_mix(text: Str) {
-  sale = sale_of(text)
-  (levels, expected) = (record(sale, 5), mix(sale, 5))
-  expect levels.size == expected.size
-  expect sale.cues.filter(cue => during(levels, cue) != during(expected, cue)) == []
 }
 
 test "the pedal agrees with the plain mix, in both hands and at any tempo" {
