@@ -1,4 +1,4 @@
-import ./scripts { crates }
+import ./scripts { choose, crates, step_of, write_row }
 
 fn calls(text: Str) -> List<Call> {
   parse("Lots: wardrobe, bed, lamp.\n{text}").calls.map(said => said.call)
@@ -246,7 +246,7 @@ const fragments: List<Text> = [
 ]
 
 test "any jumble of patter is read or refused" (picks: List<u8>, noise: Text) {
-  jumble = picks.map(pick => fragments[Int(pick) % fragments.size]).join("")
+  jumble = picks.map(pick => choose(fragments, pick)).join("")
   _ = complaint("Lots: bed, lamp\n{jumble}{noise}")
   _ = complaint("Lots{jumble}{noise}")
 }
@@ -267,7 +267,7 @@ fn card_of(opening: Opening, contents: [Scrap]) -> (Text, Text, Text) {
   var words = "", open_quotes = 0
   for scrap in contents {
     match (opening, scrap) {
-      (_, :patter(pick)) => words += scraps[Int(pick) % scraps.size]
+      (_, :patter(pick)) => words += choose(scraps, pick)
       (:straight, :straight) => words += "'"
       (_, :straight) => words += "\""
       (:straight, :opening) => words += "“"
@@ -311,36 +311,27 @@ type Sentence =
   | door
   | foot(is_down: Bool)
 
-fn written_row(sounds: [Sound], lots: Int) -> (Text, List<Step>) {
-  var words = List<Text>(), steps = List<Step>()
-  for sound in sounds {
-    if sound is :note(pick, others, holds) {
-      var struck: List<Lot> = [Int(pick) % lots]
-      for other in others { struck.push_unique(Int(other) % lots) }
-      words.push("{struck.map(lot => "Crate{lot}").join(" and ")}{" -".repeat(holds)}")
-      steps.push(chord(struck, 1 + holds))
-    } else {
-      words.push(",")
-      steps.push(:breathe)
-    }
-  }
-
-  (words.join(" "), steps)
+fn steps_for(sounds: [Sound], lots: scale.LotCount) -> List<Step> {
+  sounds.map(sound => match sound {
+    :note(pick, others, holds) => step_of([pick] + others, holds, lots)
+    :breath => :breathe
+  })
 }
 
 // A sentence in his words, and the call that it should be read as.
-fn written(sentence: Sentence, lots: Int) -> (Text, Call) {
+fn written(sentence: Sentence, lots: scale.LotCount) -> (Text, Call) {
+  names = crates(lots).map(name => name.replace("crate", "Crate"))
   match sentence {
     :tune(first, rest) => {
-      (words, steps) = written_row([first] + rest, lots)
-      (words, row(steps))
+      tune = steps_for([first] + rest, lots)
+      (write_row(tune, names, " -"), row(tune))
     }
     :duet(first, rest, other, pick) => {
       // The tune has all of the left hand and more, so it's never the shorter.
-      (words, steps) = written_row([other, first] + rest, lots)
-      (left_words, left) = written_row([first] + rest, lots)
-      pauses = pauses_after(none) + [" "]
-      ("{words}{pauses[Int(pick) % pauses.size]}Meanwhile, {left_words}", :row(steps, left))
+      (tune, left) = (steps_for([other, first] + rest, lots), steps_for([first] + rest, lots))
+      pause = choose(pauses_after(none) + [" "], pick)
+      words = "{write_row(tune, names, " -")}{pause}Meanwhile, {write_row(left, names, " -")}"
+      (words, :row(tune, left))
     }
     :again => ("Going", :going)
     :sale(pick, has_buyer) => {
@@ -380,8 +371,7 @@ test "what's written is what's read, however it's punctuated and for a list of a
   var text = "Lots: {names.join(", ")}", expected = List<Said>(), line = 1
   for (sentence, pick) in sentences {
     (words, call) = written(sentence, lots)
-    pauses = pauses_after(expected.last()?.call)
-    pause = pauses[Int(pick) % pauses.size]
+    pause = choose(pauses_after(expected.last()?.call), pick)
     line += pause.count("\n")
     text += "{pause}{words}"
     expected.push(Said { line, call })
@@ -409,8 +399,6 @@ const descriptions: List<Text> = [
 ]
 
 const sale_endings: List<Text> = ["", "!", ".", " …", ",", " , ", " # Hm", " \"Oh.\"", "\nKey"]
-
-fn choose(choices: [Text], pick: u8) -> Text { choices[Int(pick) % choices.size] }
 
 // Parts of a buyer's name, each after a comma.
 fn described(picks: [u8]) -> Text { picks.map(pick => ", {choose(descriptions, pick)}").join("") }

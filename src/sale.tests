@@ -1,5 +1,5 @@
 import ./listener { lone_note }
-import ./scripts { after_listing, sale_of }
+import ./scripts { after_listing, choose, sale_of, step_of, write_row }
 
 fn with_three_lots(text: Str) -> Sale { sale_of("Lots: bed, chair, lamp.\n{text}") }
 
@@ -190,12 +190,8 @@ fn beats_in(touches: [Touch]) -> Int {
 fn has_pieces(touches: [Touch]) -> Bool { touches.any(((pieces, _)) => not pieces.is_empty()) }
 
 fn words_for(touches: [Touch]) -> Text {
-  touches
-    .map(((pieces, holds)) => {
-      if pieces.is_empty() { return "," }
-      "{Set.of(pieces).keys().map(piece => piece.name).join(" and ")}{"-".repeat(holds)}"
-    })
-    .join(" ")
+  steps = touches.map(((pieces, holds)) => step_of(pieces.map(piece => u8(Int(piece))), holds, 3))
+  write_row(steps, ["bed", "chair", "lamp"])
 }
 
 // A plain model of the left hand: it writes out one word for each beat, and reads them round.
@@ -340,7 +336,7 @@ type Pedaled = List<(u8, Changes)> where it.size <= 12
 test "with a full stop in the pedal's place, everything happens at the same time" (said: Pedaled) {
   var pedaled = "bed chair lamp\n", stopped = "bed chair lamp\n", is_down = false
   for (pick, changes) in said {
-    sentence = sentences[Int(pick) % sentences.size]
+    sentence = choose(sentences, pick)
     pedaled += sentence
     stopped += sentence
     for _ in 0..changes {

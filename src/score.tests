@@ -4,7 +4,7 @@ import ./lettering
 import ./listener
 import ./reader { Area, Mark, Picture, Span, between }
 import ./scale { LotCount }
-import ./scripts { crates, sale_of }
+import ./scripts { Phrase, choose, crates, sale_of, script_of, step_of, write_row }
 
 fn svg_of(sale: Sale, seed: u64 = 1) -> Text {
   var bytes = List<u8>()
@@ -26,27 +26,25 @@ fn drawn_notes(svg: Str) -> List<Drawn> {
   })
 }
 
-const words: List<Text> = ["bed", "clock -", "lamp", "lamp --------", ",", "\nbed", "going", "key"]
+const phrases: List<Phrase> = [
+  :notes("bed"),
+  :notes("clock -"),
+  :notes("lamp"),
+  :notes("lamp --------"),
+  :notes(","),
+  :line_break,
+  :going,
+  :key,
+]
 
-// It leaves out a "going" that would be refused: one after 291 of them, or after a row of breaths.
-fn jumble(picks: [u8]) -> Text {
-  var said = List<Text>(), goings = 0, has_lots = true
-  for pick in picks {
-    word = words[Int(pick) % words.size]
-    if word == "going" { goings += 1 }
-    if word != "going" or (goings <= 291 and has_lots) { said.push(word) }
-    if word is not "," | "going" | "key" { has_lots = true }
-    if said is [.., "going" | "key", ",", ","] { has_lots = false }
-  }
-
-  said.join(" ")
-}
+fn jumble(picks: [u8]) -> List<Phrase> { picks.map(pick => choose(phrases, pick)) }
 
 test "the score has every note and hole, in order and at its height" (
   before: List<u8>,
   after: List<u8>,
 ) {
-  sale = sale_of("Lots: bed, clock, lamp\nbed {jumble(before)}. Sold clock. clock {jumble(after)}")
+  said = [:notes("bed")] + jumble(before) + [:sold("clock"), :notes("clock")] + jumble(after)
+  sale = sale_of(script_of(["bed", "clock", "lamp"], said))
   var expected = List<Drawn>()
   for note in sale.cues.flat_map(listener.notes_in) {
     (lot, suffix) = (note.lot, if note.is_hole { "-patch" } else { "-ink" })
@@ -217,60 +215,40 @@ type Word =
   | key
   | pedal
 
-// So few words can't reach the limits on "Going" or on a sale's length, which would be refused.
+// So few words can't reach the limit on a sale's length, which would be refused.
 type Words = List<Word> where it.size <= 64
 
-// Any script that he can get through.
-fn script_of(lots: LotCount, said: [Word]) -> Text {
-  names = crates(lots)
-  var text = "Lots: {names.join(" ")}\ncrate0", gone = Set<Int>(), is_down = false
-  var has_lots = true
-  for word in said {
-    is_between_rows = [".", "\"", "\n"].any(end => text.ends_with(end))
-    if word is :breathe and is_between_rows { has_lots = false }
-    if word is :play(_, _) | :chord(_, _, _) { has_lots = true }
-    match word {
-      :play(lot, holds) => text += " {names[Int(lot) % lots]}{"-".repeat(holds)}"
-      :chord(lot, others, holds) => {
-        struck = Set.of(([lot] + others).map(pick => names[Int(pick) % lots]))
-        text += " {struck.keys().join(" and ")}{"-".repeat(holds)}"
-      }
-      :breathe => text += " ,"
-      :new_row => text += "\n"
-      :going => if has_lots { text += " Going." }
-      :sold(lot) => if gone.add(Int(lot) % lots) { text += " Sold {names[Int(lot) % lots]}." }
-      :card => text += " \"Hm.\""
-      :key => text += " Key."
-      :pedal => {
-        is_down = not is_down
-        text += if is_down { " Pedal down." } else { " Pedal up." }
-      }
-    }
+fn phrase_for(word: Word, names: [Text]) -> Phrase {
+  match word {
+    :play(lot, holds) => :notes(write_row([step_of([lot], holds, names.size)], names))
+    :chord(lot, others, holds) =>
+      :notes(write_row([step_of([lot] + others, holds, names.size)], names))
+    :breathe => :notes(",")
+    :new_row => :line_break
+    :going => :going
+    :sold(lot) => :sold(choose(names, lot))
+    :card => :card
+    :key => :key
+    :pedal => :pedal
   }
+}
 
-  text
+fn crates_script(lots: LotCount, said: [Word]) -> Text {
+  names = crates(lots)
+  script_of(names, [:notes("crate0")] + said.map(word => phrase_for(word, names)))
 }
 
 test "a reader of any score expects what's heard" (lots: LotCount, said: Words) {
-  check_reading(script_of(lots, said))
-  check_lettering(script_of(lots, said))
+  check_reading(crates_script(lots, said))
+  check_lettering(crates_script(lots, said))
 }
 
 test "a reader of any score without chords expects what's heard" (lots: LotCount, said: Words) {
-  check_reading(script_of(lots, said.filter(word => word is not :chord(_, _, _))))
+  check_reading(crates_script(lots, said.filter(word => word is not :chord(_, _, _))))
 }
 
 type Touch = (List<u8>, Holds)  // With no lots, it's a breath.
 type Touches = List<Touch> where 1 <= it.size <= 6
-
-fn hand_of(touches: [Touch], names: [Text]) -> Text {
-  touches
-    .map(((picks, holds)) => {
-      struck = Set.of(picks.first_items(4).map(pick => names[Int(pick) % names.size])).keys()
-      if struck.is_empty() { "," } else { "{struck.join(" and ")}{"-".repeat(holds)}" }
-    })
-    .join(" ")
-}
 
 test "a reader can follow both hands of any row, before and after a sale" (
   lots: LotCount,
@@ -279,7 +257,8 @@ test "a reader can follow both hands of any row, before and after a sale" (
   sold: u8,
 ) {
   names = crates(lots)
-  (one, other) = (hand_of(first, names), hand_of(second, names))
+  one = write_row(first.map(((picks, holds)) => step_of(picks, holds, lots)), names)
+  other = write_row(second.map(((picks, holds)) => step_of(picks, holds, lots)), names)
 
   // The tune has the left hand's beats and more, and either hand may hold while the other moves.
   sale = "Sold {names[Int(sold) % lots]}"
@@ -340,7 +319,7 @@ test "the mark is clear of the highest piece and the longest heading" {
 }
 
 test "but for its marks, the score is the same without the pedal" (lots: LotCount, said: Words) {
-  text = script_of(lots, said)
+  text = crates_script(lots, said)
   stopped = text.replace(" Pedal down.", ".").replace(" Pedal up.", ".")
   expect svg_of(sale_of(text)).replace(stave.draw_pedal().xml(), "") == svg_of(sale_of(stopped))
 }

@@ -1,6 +1,6 @@
 import math { tau }
 import ./listener { is_lone_hole, lone_note }
-import ./scripts { after_listing, crates, sale_of }
+import ./scripts { Phrase, after_listing, choose, crates, sale_of, script_of }
 
 // Reads 16-bit samples as levels from -1 to 1.
 fn levels_in(samples: [u8]) -> List<F64> {
@@ -380,46 +380,27 @@ test "the pedal agrees with the plain mix, in both hands and at any tempo" {
   )
 }
 
-const sentences: List<Text> = [
-  "bed",
-  "lamp -",
-  "bed and lamp ,",
-  ",",
-  "lamp - - meanwhile bed lamp",
-  ", , meanwhile: , bed",
-  "Going",
-  "\"Oh.\"",
-  "Key",
-  "Sold",
-  "Pedal",
-  "Pedal",
+const sentences: List<Phrase> = [
+  :notes("bed"),
+  :notes("lamp -"),
+  :notes("bed and lamp ,"),
+  :notes(","),
+  :notes("lamp - - meanwhile bed lamp"),
+  :notes(", , meanwhile: , bed"),
+  :going,
+  :card,
+  :key,
+  :sold("lamp"),
+  :sold("bed"),
+  :pedal,
+  :pedal,
 ]
 
 type Picks = List<u8> where it.size <= 24
 
-// Any script of those sentences that he can get through.
-fn script_of(picks: [u8]) -> Text {
-  var text = "Lots: bed, lamp. Pedal down. lamp\n", is_down = true
-  var unsold: List<Text> = ["bed", "lamp"], has_lots = true
-  for pick in picks {
-    var sentence = sentences[Int(pick) % sentences.size]
-    if sentence == "," { has_lots = false }
-    if sentence.contains("bed") or sentence.contains("lamp") { has_lots = true }
-    if sentence == "Going" and not has_lots { continue }
-    if sentence == "Sold" { sentence = "Sold {unsold.pop() else continue}" }
-    if sentence == "Pedal" {
-      is_down = not is_down
-      sentence = if is_down { "Pedal down" } else { "Pedal up" }
-    }
-
-    text += "{sentence}\n"
-  }
-
-  text
-}
-
 test "every note rings for as long as the plain model says" (picks: Picks) {
-  sale = sale_of(script_of(picks))
+  said = picks.flat_map(pick => [Phrase.line_break, choose(sentences, pick)].list())
+  sale = sale_of(script_of(["bed", "lamp"], [:pedal, :notes("lamp")] + said))
   var left = List<Stroke>()
   for at, cue in sale.cues {
     if cue.event is :heading(_, strokes) { left = copy strokes }
