@@ -1,18 +1,11 @@
 #!/usr/bin/env python3
-# Reads the sample's score with an XML parser and its sound with a WAV reader, and checks that what
-# is drawn is what is heard.
-import array, cmath, os, subprocess, wave
-from xml.etree import ElementTree
+# Checks that the house clearance's score and sound agree: what is drawn is what is heard.
+import cmath
+from samples import perform
 
 PITCHES = {"wardrobe": 220.0, "bed": 246.9, "clock": 261.6, "chair": 293.7, "lamp": 329.6}
 
-sample = os.path.join(os.path.dirname(os.path.abspath(__file__)), "../samples/house-clearance.txt")
-subprocess.run([os.environ["PROGRAM"], sample], check=True)
-with wave.open("sale.wav") as wav:
-    assert (wav.getnchannels(), wav.getsampwidth(), wav.getframerate()) == (1, 2, 44100)
-    samples = array.array("h", wav.readframes(wav.getnframes()))
-assert max(map(abs, samples)) < 32000, "the sound is distorted"
-drawn = [g for g in ElementTree.parse("sale.svg").iter() if "data-start" in g.attrib]
+samples, drawn = perform("house-clearance.txt")
 
 
 def strength(levels, hertz):
@@ -44,6 +37,5 @@ for group in drawn:
     elif kind == "key":
         assert peak(heard) > 10000, where
 
-assert end == len(samples), "the score and the sound end at different times"
 assert sold == set(PITCHES)
 assert [group.get("class") for group in drawn[-4:]] == ["hole", "gavel", "key", "end"]

@@ -1,20 +1,15 @@
 #!/usr/bin/env python3
 # Checks that the waltz's score and sound agree in both hands: the pitch of each note that's drawn is
 # in the WAV at its time, and the pitch of each hole isn't.
-import array, cmath, math, os, subprocess, wave
-from xml.etree import ElementTree
+import cmath, math
+from samples import perform
 
 LOTS = "wardrobe bed sofa table piano trunk harp mirror clock vase kettle lamp".split()
 SEMITONES = [0, 2, 3, 5, 7, 8, 11, 12, 14, 15, 17, 19]
 PITCHES = {lot: 220 * 2 ** (above / 12) for lot, above in zip(LOTS, SEMITONES)}
 WINDOW = [math.sin(math.pi * i / 10000) ** 2 for i in range(10000)]
 
-sample = os.path.join(os.path.dirname(os.path.abspath(__file__)), "../samples/last-waltz.txt")
-subprocess.run([os.environ["PROGRAM"], sample], check=True)
-with wave.open("sale.wav") as wav:
-    samples = array.array("h", wav.readframes(wav.getnframes()))
-assert max(map(abs, samples)) < 32000, "the sound is distorted"
-drawn = [g for g in ElementTree.parse("sale.svg").iter() if "data-start" in g.attrib]
+samples, drawn = perform("last-waltz.txt")
 
 
 def strength(start, hertz):
@@ -43,5 +38,4 @@ for group in drawn:
 
 assert (len(notes), len(holes)) == (171, 35)
 assert min(notes)[0] > 10 * max(holes)[0], f"note {min(notes)} is too like hole {max(holes)}"
-assert int(drawn[-1].get("data-start")) + int(drawn[-1].get("data-length")) == len(samples)
 assert sold == set(LOTS)
