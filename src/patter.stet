@@ -1,7 +1,9 @@
-// Reads what the auctioneer says. README.md describes the notation.
-import scan { Scanner }
+// The grammar of what the auctioneer says. README.md describes the notation.
 import unicode
+import ./lines { Line }
 import ./scale { Lot }
+import ./spelling
+import ./vocabulary { Keyword, is_article }
 
 pub type Beats = Int where it >= 1
 
@@ -42,33 +44,19 @@ pub data Script { lots: Lots, calls: List<Said> }
 // What's wrong with a script, in words for its author.
 pub data Mistake { line: Int, message: Text }
 
-const articles: List<Text> = ["a", "an", "the"]
-
-const keywords: List<Text> = [
-  "lots", "going", "once", "twice", "sold", "gone", "to", "key", "meanwhile", "pedal",
-]
-
-// The words that begin something new, even without a stop before them.
-const call_words: List<Text> = ["going", "sold", "gone", "key", "meanwhile", "pedal"]
-
-const honorifics: List<Text> = ["mr", "mrs", "ms", "dr", "rev", "st"]
-const around_a_name = ascii_set(", ")
 const lots_come_first = "he has to list the lots first, as in: Lots: wardrobe, bed, clock"
 const and_joins_lots = "\"and\" has to join two lots"
+const sale_ends_sentence = "a sale has to end its sentence, as in: Sold, the lamp!"
 
 pub fn parse(text: Str) -> Script uses nothing {
   var lots: Lots? = none, calls = List<Said>()
   for index, words in text.trim_prefix("\u{feff}").lines() {
-    var line = Line { number: index + 1, scanner: scan.new(words) }
+    var line = Line(index + 1, words)
     while line.start_sentence() {
       if lots is some(names) {
-        if line.eat_word(["meanwhile"]) {
-          line.read_left_hand(names, edit calls)
-        } else {
-          calls.push(Said { line: line.number, call: line.read_call(names) })
-        }
+        read_sentence(edit line, names, edit calls)
       } else {
-        lots = line.read_lots()
+        lots = read_lots(edit line)
       }
     }
   }
@@ -76,179 +64,112 @@ pub fn parse(text: Str) -> Script uses nothing {
   Script { lots: lots else fail Mistake { line: 1, message: lots_come_first }, calls }
 }
 
-fn is_mark(c: Char) -> Bool { unicode.category(c) is :nonspacing_mark | :spacing_mark }
+fn is_and(word: Str) -> Bool { word == "and" }
 
-fn is_word_char(c: Char) -> Bool {
-  unicode.is_letter(c) or unicode.is_digit(c) or c is '_' | '\'' | '’' or is_mark(c)
-}
-
-// These are part of a word only when they're inside it.
-fn is_joiner(c: Char) -> Bool { c is '\u{200c}' | '\u{200d}' | '·' }
-
-fn is_dash(c: Char) -> Bool { c is '-' | '–' | '—' }
-fn is_stop(c: Char) -> Bool { c is '.' | '!' | '?' | ';' | '…' }
-fn is_quote(c: Char) -> Bool { c is '"' | '“' | '”' }
-
-fn first_char(text: Str) -> Char? { scan.new(text).peek() }
-
-// A character for a message: in quotes, or by its code if it can't be seen. U+2800 is a blank
-// braille cell.
-fn quoted(c: Char) -> Text {
-  is_visible = unicode.is_printable(c) and not unicode.is_default_ignorable(c) and c != '\u{2800}'
-  if is_visible { "'{c}'" } else { "U+{Int(c).hex(4).upper_ascii()}" }
-}
-
-// One line of a script, and how far it's been read.
-type Line { number: Int, scanner: Scanner, is_in_buyer: Bool = false }
-
-fn Line.mistake(self, message: Str) -> Mistake { Mistake { line: @number, message } }
-
-fn Line.skip_spaces(edit self) { _ = @scanner.eat_chars_while(c => c.is_space()) }
-
-// A "#" begins a comment, unless it's in a buyer's name and just before a digit.
-fn Line.is_at_comment(self) -> Bool {
-  after = @scanner.rest.strip_prefix("#") else return false
-  not (@is_in_buyer and first_char(after) is some(next) and unicode.is_digit(next))
-}
-
-// Returns the next character that isn't a space, or none at a comment or the line's end.
-fn Line.peek(edit self) -> Char? {
-  @skip_spaces()
-  if @is_at_comment() { none } else { @scanner.peek() }
-}
-
-fn Line.eat_comma(edit self) -> Bool { @peek() == ',' and @scanner.eat(",") }
-fn Line.eat_colon(edit self) -> Bool { @peek() == ':' and @scanner.eat(":") }
-
-// Returns the next word in lower case, or "" if something else is next.
-fn Line.read_word(edit self) -> Text {
-  @skip_spaces()
-  start = @scanner.offset()
-  while not @scanner.eat_chars_while(is_word_char).is_empty() {
-    (joiners, after) = unicode.split_prefix_where(@scanner.rest, is_joiner)
-    if first_char(after) is some(next) and is_word_char(next) { _ = @scanner.eat(joiners) }
-  }
-
-  word = @scanner.text_since(start)
-
-  // Marks alone aren't a word. They may be the end of an emoji.
-  if @is_at_comment() and not word.chars.all(is_mark) {
-    fail @mistake("a comment needs a space before its #")
-  }
-
-  unicode.nfc(unicode.lower(word))
-}
-
-fn Line.peek_word(self) -> Text {
-  var ahead = copy self
-  ahead.read_word()
-}
-
-// Reads the next word only if it's one of these.
-fn Line.eat_word(edit self, words: [Text]) -> Bool {
-  words.has(@peek_word()) and not @read_word().is_empty()
-}
-
-// Takes a stop or a closing quote. A comma that touches it is punctuation too, and not a breath.
-fn Line.close_sentence(edit self) {
-  _ = @scanner.next()
-  _ = @scanner.eat(",")
-}
-
-// Skips the punctuation between sentences, and returns whether the line has another.
-fn Line.start_sentence(edit self) -> Bool {
-  while @peek() is some(next) and is_stop(next) { @close_sentence() }
-  @peek() is not none
-}
-
-fn Line.is_sentence_over(edit self) -> Bool {
-  next = @peek() else return true
-  is_stop(next) or is_quote(next)
-}
-
-fn Line.read_name(edit self) -> Text {
-  name = @read_word()
+fn read_name(edit line: Line) -> Text {
+  name = line.read_word()
   if not name.is_empty() { return name }
-  next = @peek() else fail @mistake("expected the name of a lot")
-  fail @mistake("expected the name of a lot, but found {quoted(next)}")
+  next = line.peek() else fail line.mistake("expected the name of a lot")
+  fail line.mistake("expected the name of a lot, but found {spelling.quoted(next)}")
 }
 
-fn Line.read_lot(edit self, lots: Lots) -> Lot {
-  name = @read_name()
-  lots.find(name) else fail @mistake("there's no {name} among the lots")
+fn no_such_lot(name: Str, line: Line) -> Mistake {
+  line.mistake("there's no {name} among the lots")
 }
 
-fn Line.read_lots(edit self) -> Lots {
-  if not @eat_word(["lots"]) { fail @mistake(lots_come_first) }
-  _ = @eat_colon()
+fn lot_named(name: Str, lots: Lots, line: Line) -> Lot {
+  lots.find(name) else fail no_such_lot(name, line)
+}
+
+fn read_lots(edit line: Line) -> Lots {
+  if line.read_word() != Keyword.lots.name { fail line.mistake(lots_come_first) }
+  _ = line.eat_colon()
 
   var names = List<Text>()
-  while not @is_sentence_over() {
-    if @eat_comma() or @eat_word(articles) or @eat_word(["and"]) { continue }
-    name = @read_name()
-    if keywords.has(name) {
-      fail @mistake("'{name}' is part of his patter, so it can't be a lot")
+  while not line.is_sentence_over() {
+    if line.eat_comma() or line.eat_word(is_article) or line.eat_word(is_and) { continue }
+    name = read_name(edit line)
+    if vocabulary.is_keyword(name) {
+      fail line.mistake("'{name}' is part of his patter, so it can't be a lot")
     }
 
-    if names.has(name) { fail @mistake("the {name} is listed twice") }
+    if names.has(name) { fail line.mistake("the {name} is listed twice") }
     if names.size == scale.max_lots {
-      fail @mistake("the piano has notes for only {scale.max_lots} lots")
+      fail line.mistake("the piano has notes for only {scale.max_lots} lots")
     }
 
     names.push(name)
   }
 
-  Lots.of(names) else fail @mistake("there are no lots in the list")
+  Lots.of(names) else fail line.mistake("there are no lots in the list")
 }
 
-fn Line.read_call(edit self, lots: Lots) -> Call {
-  if @peek() is some(next) and is_quote(next) { return @read_card() }
-  if @eat_word(["sold", "gone"]) { return @read_sale(lots) }
-  if @eat_word(["lots"]) { fail @mistake("he has listed the lots already") }
-  if @eat_word(["going"]) {
-    _ = @eat_word(["once", "twice"])
-    _ = @eat_comma()
-    return :going
+// Reads one thing that he says after the list, and adds it to his calls.
+fn read_sentence(edit line: Line, lots: Lots, edit calls: List<Said>) {
+  call: Call = if line.eat_keyword() is some(keyword) {
+    match keyword {
+      :going => read_going(edit line)
+      :sold | :gone => read_sale(edit line, lots)
+      :key => read_key(edit line)
+      :pedal => read_pedal(edit line)
+      :meanwhile => return read_left_hand(edit line, lots, edit calls)
+      :lots => fail line.mistake("he has listed the lots already")
+      :once | :twice | :to => fail no_such_lot(keyword.name, line)
+    }
+  } else if line.peek() is some(next) and spelling.is_quote(next) {
+    read_card(edit line)
+  } else {
+    :row(read_row(edit line, lots), [])
   }
 
-  if @eat_word(["key"]) {
-    _ = @eat_comma()
-    return :key
-  }
+  calls.push(Said { line: line.number, call })
+}
 
-  if @eat_word(["pedal"]) { return @read_pedal() }
-  :row(@read_row(lots), [])
+// Reads what follows "Going".
+fn read_going(edit line: Line) -> Call {
+  _ = line.eat_word(word => Keyword.from_name(word) is some(:once | :twice))
+  _ = line.eat_comma()
+  :going
+}
+
+// Reads what follows "Key".
+fn read_key(edit line: Line) -> Call {
+  _ = line.eat_comma()
+  :key
 }
 
 // Reads what follows "Pedal".
-fn Line.read_pedal(edit self) -> Call {
-  word = @read_word()
-  if word is not "down" | "up" { fail @mistake("\"Pedal\" needs \"down\" or \"up\"") }
-  _ = @eat_comma()
+fn read_pedal(edit line: Line) -> Call {
+  word = line.read_word()
+  if word is not "down" | "up" { fail line.mistake("\"Pedal\" needs \"down\" or \"up\"") }
+  _ = line.eat_comma()
   :pedal(word == "down")
 }
 
 // Reads what follows "Meanwhile", and gives it to the row that he has just said.
-fn Line.read_left_hand(edit self, lots: Lots, edit calls: List<Said>) {
-  some(Said { line, call: :row(tune, []) }) =
-    calls.pop() else fail @mistake("\"Meanwhile\" has to follow a row")
-  _ = @eat_comma() or @eat_colon()
-  left = @read_row(lots)
-  if left.is_empty() { fail @mistake("the left hand has nothing to play") }
-  if count_beats(left) > count_beats(tune) { fail @mistake("the left hand is longer than its row") }
-  calls.push(Said { line, call: :row(tune, left) })
+fn read_left_hand(edit line: Line, lots: Lots, edit calls: List<Said>) {
+  some(Said { line: row_line, call: :row(tune, []) }) =
+    calls.pop() else fail line.mistake("\"Meanwhile\" has to follow a row")
+  _ = line.eat_comma() or line.eat_colon()
+  left = read_row(edit line, lots)
+  if left.is_empty() { fail line.mistake("the left hand has nothing to play") }
+  if count_beats(left) > count_beats(tune) {
+    fail line.mistake("the left hand is longer than its row")
+  }
+
+  calls.push(Said { line: row_line, call: :row(tune, left) })
 }
 
 // A row ends with its sentence, or where he says something that isn't part of a tune.
-fn Line.read_row(edit self, lots: Lots) -> List<Step> {
+fn read_row(edit line: Line, lots: Lots) -> List<Step> {
   var steps = List<Step>()
-  while not @is_sentence_over() and not call_words.has(@peek_word()) {
-    if @eat_comma() {
+  while not line.is_sentence_over() and not vocabulary.interrupts(line.peek_word()) {
+    if line.eat_comma() {
       steps.push(:breathe)
-    } else if @peek() is some(next) and is_dash(next) {
-      fail @mistake("a dash has to follow the note that it holds")
+    } else if line.peek() is some(next) and spelling.is_dash(next) {
+      fail line.mistake("a dash has to follow the note that it holds")
     } else {
-      steps.push(:play(@read_chord(lots)))
+      steps.push(:play(read_chord(edit line, lots)))
     }
   }
 
@@ -256,83 +177,77 @@ fn Line.read_row(edit self, lots: Lots) -> List<Step> {
 }
 
 // Reads lots with "and" between them, and the dashes that hold them all.
-fn Line.read_chord(edit self, lots: Lots) -> Chord {
-  if @peek_word() == "and" { fail @mistake(and_joins_lots) }
-  var struck: ChordLots = [@read_lot(lots)]
-  while @eat_word(["and"]) {
-    next = @peek_word()
-    if next is "" | "and" or keywords.has(next) { fail @mistake(and_joins_lots) }
-    lot = @read_lot(lots)
-    if struck.has(lot) { fail @mistake("the {lots[lot]} is in that chord twice") }
-    if struck.size == max_chord { fail @mistake("a chord has at most four lots") }
+fn read_chord(edit line: Line, lots: Lots) -> Chord {
+  first = read_name(edit line)
+  if is_and(first) { fail line.mistake(and_joins_lots) }
+  var struck: ChordLots = [lot_named(first, lots, line)]
+  while line.eat_word(is_and) {
+    name = line.read_word()
+    if name.is_empty() or is_and(name) or vocabulary.is_keyword(name) {
+      fail line.mistake(and_joins_lots)
+    }
+
+    lot = lot_named(name, lots, line)
+    if struck.has(lot) { fail line.mistake("the {name} is in that chord twice") }
+    if struck.size == max_chord { fail line.mistake("a chord has at most four lots") }
     struck.push(lot)
   }
 
-  dashes = @scanner.eat_chars_while(c => c.is_space() or is_dash(c)).char_list().count(is_dash)
-  Chord { lots: struck, beats: 1 + dashes }
+  Chord { lots: struck, beats: 1 + line.eat_dashes() }
 }
 
 // Reads what follows "Sold", as in "Sold, the lamp, to Mrs. Pike!". All of it is optional.
-fn Line.read_sale(edit self, lots: Lots) -> Call {
-  _ = @eat_comma() or @eat_colon()
-  is_named = @eat_word(articles) or not (@is_sentence_over() or @peek_word() == "to")
-  lot: Lot? = if is_named { @read_lot(lots) } else { none }
-  _ = @eat_comma()
-  buyer = if @eat_word(["to"]) { @read_buyer(lots) } else { "" }
-  if not @is_sentence_over() {
-    fail @mistake("a sale has to end its sentence, as in: Sold, the lamp!")
-  }
-
-  :sold(lot, buyer)
+fn read_sale(edit line: Line, lots: Lots) -> Call {
+  _ = line.eat_comma() or line.eat_colon()
+  is_named = line.eat_word(is_article)
+    or not (line.is_sentence_over() or line.peek_word() == Keyword.to.name)
+  lot: Lot? = if is_named { lot_named(read_name(edit line), lots, line) } else { none }
+  _ = line.eat_comma()
+  if line.is_sentence_over() { return :sold(lot, "") }
+  if line.read_word() != Keyword.to.name { fail line.mistake(sale_ends_sentence) }
+  :sold(lot, read_buyer(edit line, lots))
 }
 
-// Reads a word of a buyer's name, along with the stop of one such as "Mr." or "Ann·Mr.".
-fn Line.read_buyers_word(edit self) -> Text {
-  word = @read_word()
-  (_, last_part) = unicode.split_suffix_where(word, c => not is_joiner(c))
-  if honorifics.has(last_part) { _ = @scanner.eat(".") }
+const around_a_name = ascii_set(", ")
+
+// A buyer's name runs to the end of its sentence, and can hold any word or sign.
+fn read_buyer(edit line: Line, lots: Lots) -> Text {
+  start = line.offset()
+  while not is_buyer_over(edit line) {
+    if line.eat_comma() {
+      refuse_afterthought(edit line, lots)
+    } else if read_buyers_word(edit line).is_empty() {
+      line.skip_char()
+    }
+  }
+
+  unicode.words(line.text_since(start)).join(" ").trim_chars(around_a_name)
+}
+
+// In a buyer's name, a number such as "#12" isn't a comment.
+fn is_buyer_over(edit line: Line) -> Bool { line.is_sentence_over() and not line.is_at_number() }
+
+// Reads a word of a buyer's name, along with the stop of a title such as "Mr.". A middle dot or a
+// joiner may be all that parts a title from the name before it, as in "Ann·Mr. Pike", so only what
+// follows the last of those has to be one.
+fn read_buyers_word(edit line: Line) -> Text {
+  word = line.read_word(numbers: true)
+  if vocabulary.is_title(spelling.last_part(word)) { _ = line.eat_full_stop() }
   word
 }
 
-// Whether a comma is next, and what follows it is more patter or just a lot.
-fn Line.is_at_afterthought(self, lots: Lots) -> Bool {
-  var ahead = copy self
-  if not ahead.eat_comma() { return false }
-  if call_words.has(ahead.peek_word()) { return true }
-  _ = ahead.eat_word(articles)
-  lots.has(ahead.read_buyers_word()) and (ahead.eat_comma() or ahead.is_sentence_over())
+// Reads the first words after a comma in a buyer's name. It's a mistake if they're more patter or
+// just a lot, since he'd expect those to be heard.
+fn refuse_afterthought(edit line: Line, lots: Lots) {
+  first = read_buyers_word(edit line)
+  name = if is_article(first) { read_buyers_word(edit line) } else { first }
+  is_just_a_lot = lots.has(name) and (line.peek() == ',' or is_buyer_over(edit line))
+  if vocabulary.interrupts(first) or is_just_a_lot { fail line.mistake(sale_ends_sentence) }
 }
 
-// A buyer's name runs to the end of its sentence, but stops short of an afterthought.
-fn Line.read_buyer(edit self, lots: Lots) -> Text {
-  start = @scanner.offset()
-  @is_in_buyer = true
-  while not @is_sentence_over() and not @is_at_afterthought(lots) {
-    if @read_buyers_word().is_empty() { _ = @scanner.next() }
-  }
-
-  @is_in_buyer = false
-  unicode.words(@scanner.text_since(start)).join(" ").trim_chars(around_a_name)
-}
-
-// Moves up to the ” that pairs with a quote that's already open, or else to the line's end.
-fn Line.skip_to_paired_quote(edit self) {
-  var inner_quotes = 0
-  while @scanner.peek() is some(next) and (next != '”' or inner_quotes > 0) {
-    if next == '“' { inner_quotes += 1 }
-    if next == '”' { inner_quotes -= 1 }
-    _ = @scanner.next()
-  }
-}
-
-// Only the kind of quote that opens a card can close it. The other kind is part of its words.
-fn Line.read_card(edit self) -> Call {
-  is_straight = @scanner.next() == '"'
-  start = @scanner.offset()
-  if is_straight { _ = @scanner.eat_until('"') } else { @skip_to_paired_quote() }
-  words = unicode.words(@scanner.text_since(start))
-  if @scanner.is_at_end() { fail @mistake("a title card has no closing quote") }
-  if words.is_empty() { fail @mistake("a title card has no words") }
-  @close_sentence()
+fn read_card(edit line: Line) -> Call {
+  inside = line.read_quotation() else fail line.mistake("a title card has no closing quote")
+  words = unicode.words(inside)
+  if words.is_empty() { fail line.mistake("a title card has no words") }
   :card(words.join(" "))
 }
