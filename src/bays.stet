@@ -1,17 +1,15 @@
 // Lays out a row that has chords or a left hand. Each beat is a bay of the wall, where all that
 // sounds together stands side by side, so that no piece hides another.
+import ./film { max_places }
 import ./sale { Cue, Samples, Stroke }
 
-// A frame has room for this many pieces, as it does in a plain row. It's a full chord in each hand.
-pub const max_places = 8
-
 // One beat, and each hand's stroke that's struck on it or held through it.
-pub data Bay { start: Samples, tune: Stroke, left: Stroke? }
+pub data Bay { start: Samples, tune: Stroke, left_hand: Stroke? }
 
 // A breath takes a place too.
 pub fn places_for(stroke: Stroke) -> Int { max(stroke.step.lots().size, 1) }
 
-pub fn Bay.places(self) -> Int { places_for(@tune) + (@left.map(places_for) else 0) }
+pub fn Bay.places(self) -> Int { places_for(@tune) + (@left_hand.map(places_for) else 0) }
 
 // A row is a heading and its steps.
 pub fn are_needed(row: [Cue]) -> Bool {
@@ -32,8 +30,8 @@ fn by_beats(strokes: [Stroke]) -> List<(Samples, Stroke)> {
 
 pub fn of(row: [Cue], left_hand: [Stroke]) -> List<Bay> {
   var bays = by_beats(row.filter_map(cue => cue.stroke()))
-    .map(((start, tune)) => Bay { start, tune, left: none })
-  for beat, (_, stroke) in by_beats(left_hand) { bays[beat].left = stroke }
+    .map(((start, tune)) => Bay { start, tune, left_hand: none })
+  for beat, (_, stroke) in by_beats(left_hand) { bays[beat].left_hand = stroke }
   bays
 }
 

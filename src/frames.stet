@@ -1,5 +1,6 @@
 // Cuts a sale's cues into frames of film.
 import ./bays { Bay }
+import ./film { max_places }
 import ./sale { Cue, Heading }
 
 // A shot shows the cues from `first` up to `end`. They're a stretch of tune, or else just one cue.
@@ -13,9 +14,6 @@ pub fn Frame.shot(self) -> Shot {
     :whole(shot) | :beats(shot, _, _) => shot
   }
 }
-
-// A frame has more only if they're all one note's.
-pub const max_beats = 8
 
 // Looking further would make a very long row slow to cut.
 const lookahead = 48
@@ -43,15 +41,16 @@ fn phrase(cues: [Cue]) -> List<Int> {
 }
 
 // How many of a phrase's cues go in its first frame. Its frames are kept about equally full, so
-// twelve beats are cut as six and six.
+// twelve beats are cut as six and six. A frame has more beats than places only if they're one
+// note's.
 fn first_share(lengths: [Int]) -> Size {
   total = lengths.sum()
-  if total <= max_beats { return lengths.size }
-  share = total.ceil_div(total.ceil_div(max_beats))
+  if total <= max_places { return lengths.size }
+  share = total.ceil_div(total.ceil_div(max_places))
   var used = 0
   for index, length in lengths {
     used += length
-    if used > max_beats { return max(index, 1) }
+    if used > max_places { return max(index, 1) }
     if used >= share { return index + 1 }
   }
 

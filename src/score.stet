@@ -1,11 +1,14 @@
 // Draws a sale as a length of film, cut into strips and laid out like lines of music.
 import markup
 import random { Rng }
+import ./bay_drawing
+import ./film
 import ./frames { Frame, Shot }
 import ./sale { Cue, Sale, Samples }
 import ./scenes
 import ./silhouettes
 import ./stave
+import ./wall
 import ./wear
 
 const shared_definitions: Html = embed "film.svg"
@@ -30,10 +33,10 @@ fn draw_shot(sale: Sale, shot: Shot) -> Html {
   match cue.event {
     :heading(_, _) | :step(_, _) => stave.draw(sale.cues[shot.first..shot.end], sale.lots)
     :gavel(lot, buyer) =>
-      stave.timed("gavel", cue.start, cue.length, scenes.gavel(sale, cue, lot, buyer))
-    :card(words) => stave.timed("card", cue.start, cue.length, scenes.card(words))
-    :key => stave.timed("key", cue.start, cue.length, scenes.door())
-    :end => stave.timed("end", cue.start, cue.length, scenes.end())
+      film.timed("gavel", cue.start, cue.length, scenes.gavel(sale, cue, lot, buyer))
+    :card(words) => film.timed("card", cue.start, cue.length, scenes.card(words))
+    :key => film.timed("key", cue.start, cue.length, scenes.door())
+    :end => film.timed("end", cue.start, cue.length, scenes.end())
   }
 }
 
@@ -45,10 +48,10 @@ fn is_pedaled(cue: Cue) -> Bool {
 fn draw_frame(sale: Sale, frame: Frame, column: Int, edit rng: Rng) -> Html {
   var (start, picture) = match frame {
     :whole(shot) => (sale.cues[shot.first].start, draw_shot(sale, shot))
-    :beats(_, heading, bays) => (bays[0].start, stave.draw_bays(heading, bays, sale.lots))
+    :beats(_, heading, bays) => (bays[0].start, bay_drawing.draw(heading, bays, sale.lots))
   }
 
-  if is_pedaled(sale.cues[frame.shot().first]) { picture = "{picture}{stave.draw_pedal()}" }
+  if is_pedaled(sale.cues[frame.shot().first]) { picture = "{picture}{wall.draw_pedal()}" }
 
   """
     <g transform="translate({column * frame_pitch + 8} 40)">

@@ -321,7 +321,7 @@ test "the mark is clear of the highest piece and the longest heading" {
 test "but for its marks, the score is the same without the pedal" (lots: LotCount, said: Words) {
   text = crates_script(lots, said)
   stopped = text.replace(" Pedal down.", ".").replace(" Pedal up.", ".")
-  expect svg_of(sale_of(text)).replace(stave.draw_pedal().xml(), "") == svg_of(sale_of(stopped))
+  expect svg_of(sale_of(text)).replace(wall.draw_pedal().xml(), "") == svg_of(sale_of(stopped))
 }
 
 test "a reader can follow a list of any length, before and after it's sold" {
