@@ -1,6 +1,6 @@
 // The furniture that the auctioneer knows by sight.
 
-// `blemish` is what he recognizes it by. No name picks a sheet, since each has an underscore.
+// `blemish` is what he recognizes it by.
 pub table Furniture | blemish: Str {
   wardrobe          | "a door that sticks"
   bed               | "a dip on the left side"
@@ -14,24 +14,21 @@ pub table Furniture | blemish: Str {
   vase              | "a glued lip"
   trunk             | "a label from Ostend"
   cradle            | "tooth marks on the rail"
-  under_a_sheet     | "a scratch on the back"
-  tall_sheet        | "a scratch on the back"
-  low_sheet         | "a scratch on the back"
-  peaked_sheet      | "a scratch on the back"
-  humped_sheet      | "a scratch on the back"
-  headed_sheet      | "a scratch on the back"
-  stepped_sheet     | "a scratch on the back"
 }
 
-// Goes by a name's last word, so that a grandfather_clock is a clock.
-pub fn named(name: Str) -> Furniture {
+// Goes by a name's last word, so that a grandfather_clock is a clock. Returns none for anything
+// that he doesn't know.
+pub fn named(name: Str) -> Furniture? {
   (first, last) = name.cut_last('_')
-  Furniture.from_name(last else first) else :under_a_sheet
+  Furniture.from_name(last else first)
 }
+
+pub fn blemish_of(name: Str) -> Text { named(name)?.blemish else "a scratch on the back" }
 
 // A lot's name as it's shown to the audience.
 pub fn spoken(name: Str) -> Text { name.replace("_", " ") }
 
 expect named("lamp") == :lamp
 expect named("old_grandfather_clock") == :clock
-expect named(each("aspidistra", "tall_sheet")) == :under_a_sheet
+expect named(each("aspidistra", "tall_sheet")) is none
+expect blemish_of("aspidistra") == "a scratch on the back"

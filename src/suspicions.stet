@@ -18,7 +18,7 @@ fn suspicion_after(sold: Int, lots: LotCount) -> Suspicion {
 fn Suspicion.words(self, lot: Str) -> Text {
   match self {
     :curious => "Curious. I have one just like it."
-    :blemish => "Mine has {furniture.named(lot).blemish}, too."
+    :blemish => "Mine has {furniture.blemish_of(lot)}, too."
     :common => "A very common sort of {furniture.spoken(lot)}, I am sure."
     :initials => "Those are my initials under the {furniture.spoken(lot)}."
     :stair => "Odd. I knew which stair would creak."
