@@ -14,6 +14,9 @@ pub data Mark {
 // A silhouette, with its feet at (x, y).
 pub data Piece { shape: Text, is_pale: Bool, x: Int, y: Int, scale: F64 }
 
+// The samples that a note or a hole is marked with. The reader keeps these, but doesn't go by them.
+pub data Stamp { start: Int, length: Int }
+
 pub data Area { left: F64, right: F64, top: F64, bottom: F64 }
 
 // The room that the largest silhouette would take up in its place, with the halo of a pale patch.
@@ -50,6 +53,7 @@ pub data Picture {
   marks: List<Mark> = [],
   columns: List<Int> = [],  // Where each mark or bay's dash is, across the frame.
   pieces: List<Piece> = [],
+  stamps: List<Stamp> = [],  // One for each piece of a tune.
   bays: List<Bay> = [],
   holds: List<Hold> = [],
   rails: List<Int> = [],  // Their heights.
@@ -275,8 +279,12 @@ fn Reader.look(edit self, tag: Str, edit picture: Picture) {
   if attribute(tag, "href").cut_last('-') is (shape, some(look)) {
     (x, y) = translation(tag)
     scale = numbers(between(tag, "scale(", ")"))[0]
-    expect 0.3 < scale < 1.1
+    expect 0.3 < scale < 1.1 and look is "ink" | "patch"
     picture.pieces.push(Piece { shape: shape[1..], is_pale: look == "patch", x, y, scale })
+  } else if class is "note" | "hole" {
+    expect picture.stamps.size == picture.pieces.size
+    (start, length) = (attribute(tag, "data-start"), attribute(tag, "data-length"))
+    picture.stamps.push(Stamp { start: integer(start), length: integer(length) })
   } else if class == "left-hand" {
     edit bay = picture.bays.last() else panic("the shadow isn't in a bay")
     bay.shadow_end = integer(attribute(tag, "x")) + integer(attribute(tag, "width"))

@@ -2,7 +2,7 @@ import unicode
 import unicode/wrapping
 import ./lettering
 import ./listener
-import ./reader { Area, Mark, Picture, Span, between }
+import ./reader { Area, Mark, Picture, Span, Stamp, between }
 import ./scale { LotCount }
 import ./scripts { Phrase, choose, crates, sale_of, script_of, step_of, write_row }
 
@@ -12,19 +12,7 @@ fn svg_of(sale: Sale, seed: u64 = 1) -> Text {
   bytes.into_text() else panic("the score isn't UTF-8")
 }
 
-// A piece of furniture in a tune, as it's read back from the SVG.
-data Drawn { start: Text, length: Text, shape: Text, y: Text }
-
-fn drawn_notes(svg: Str) -> List<Drawn> {
-  lines = svg.lines()
-    .filter(line => line.contains("<g class=\"note\"") or line.contains("<g class=\"hole\""))
-  lines.map(line => Drawn {
-    start: between(line, "data-start=\"", "\""),
-    length: between(line, "data-length=\"", "\""),
-    shape: between(line, "href=\"#", "\""),
-    y: between(between(line, "translate(", "scale"), " ", ")"),
-  })
-}
+fn pictures_of(text: Str) -> List<Picture> { reader.read(svg_of(sale_of(text))) }
 
 const phrases: List<Phrase> = [
   :notes("bed"),
@@ -45,20 +33,21 @@ test "the score has every note and hole, in order and at its height" (
 ) {
   said = [:notes("bed")] + jumble(before) + [:sold("clock"), :notes("clock")] + jumble(after)
   sale = sale_of(script_of(["bed", "clock", "lamp"], said))
-  var expected = List<Drawn>()
-  for note in sale.cues.flat_map(listener.notes_in) {
-    (lot, suffix) = (note.lot, if note.is_hole { "-patch" } else { "-ink" })
-    (start, length) = ("{note.start}", "{note.length}")
-    expected.push(Drawn { start, length, shape: "{sale.lots[lot]}{suffix}", y: "{250 - 34 * lot}" })
-  }
-
-  expect drawn_notes(svg_of(sale)) == expected
+  notes = sale.cues.flat_map(listener.notes_in)
+  tunes = reader.read(svg_of(sale)).filter(picture => picture.scene == "")
+  expect tunes.flat_map(picture => picture.stamps)
+    == notes.map(note => Stamp { start: note.start, length: note.length })
+  expect tunes
+      .flat_map(picture => picture.pieces)
+      .map(piece => (piece.shape, piece.is_pale, piece.y))
+    == notes.map(note => (sale.lots[note.lot], note.is_hole, 250 - 34 * note.lot))
 }
 
 test "strange furniture is under a dust sheet, with its name below" {
-  svg = svg_of(sale_of("Lots: stuffed_pike"))
-  expect drawn_notes(svg).map(drawn => drawn.shape) == ["under_a_sheet-ink"]
-  expect reader.read(svg)[0].names[0].map(line => line.words) == ["stuffed", "pike"]
+  pictures = pictures_of("Lots: stuffed_pike")
+  expect pictures.flat_map(picture => picture.pieces).map(piece => (piece.shape, piece.is_pale))
+    == [("under_a_sheet", false)]
+  expect pictures[0].names[0].map(line => line.words) == ["stuffed", "pike"]
 }
 
 expect timecode(0) == "0:00.0"
@@ -100,7 +89,7 @@ test "the seed decides the scratches, and leaves the notes alone" (seed: u32) {
   (svg, other) = (svg_of(sale, seed), svg_of(sale, u64(seed) + 1))
   expect svg == svg_of(sale, seed)
   expect svg != other
-  expect drawn_notes(svg) == drawn_notes(other)
+  expect reader.read(svg) == reader.read(other)
 }
 
 fn marks_in(stroke: sale.Stroke, is_left: Bool, lots: [Text]) -> List<Mark> {
@@ -145,10 +134,10 @@ fn check_reading(text: Str) {
   expect pictures.last()?.scene == "end"
 
   // Each note and hole is marked with the time that the reader arrives at.
-  expect drawn_notes(svg).map(drawn => (drawn.start, drawn.length))
+  expect pictures.flat_map(picture => picture.stamps)
     == marks_heard(sale)
       .filter(mark => mark.name != ",")
-      .map(mark => ("{mark.start}", "{mark.length}"))
+      .map(mark => Stamp { start: mark.start, length: mark.length })
 
   // The frames run from left to right and then down, and so do the marks in them.
   [page_right, page_bottom] = between(svg, "viewBox=\"0 0 ", "\"")
@@ -273,7 +262,7 @@ test "names are as large in the fullest chords as in a plain row" {
   text = "Lots: {chord}. {chord} {chord} meanwhile {chord}. Sold wardrobe. Going"
   check_reading(text)
   check_lettering(text)
-  full = reader.read(svg_of(sale_of(text))).filter(picture => not picture.bays.is_empty())
+  full = pictures_of(text).filter(picture => not picture.bays.is_empty())
   expect full.map(picture => picture.names.size) == [8, 8, 8, 8]
   expect full.flat_map(picture => picture.spans).filter(span => span.size < 8.0) == []
 }
@@ -286,7 +275,7 @@ test "a left hand is drawn as it's played, cut short and with holes only for wha
     Sold, the bed!
     Going.
     """
-  marks = reader.read(svg_of(sale_of(text))).flat_map(picture => picture.marks)[6..].list()
+  marks = pictures_of(text).flat_map(picture => picture.marks)[6..].list()
   left = marks.filter(mark => mark.is_left)
   expect left[..6].map(
     mark => "{mark.name} {1 + (mark.start - left[0].start) / 14_700} {mark.beats}"
@@ -298,7 +287,7 @@ test "a left hand is drawn as it's played, cut short and with holes only for wha
 test "a chord that's held past a frame's edge carries on as dashes, and isn't drawn again" {
   text = "Lots: bed, clock, chair, lamp. Sold clock. lamp and bed and clock and chair - - - - bed"
   check_reading(text)
-  pictures = reader.read(svg_of(sale_of(text))).filter(picture => not picture.bays.is_empty())
+  pictures = pictures_of(text).filter(picture => not picture.bays.is_empty())
   expect pictures.map(picture => (picture.pieces.size, picture.holds.size))
     == [(4, 4), (0, 8), (1, 4)]
 }
@@ -307,7 +296,7 @@ test "every frame of a pedaled row is marked, and nothing else is" {
   rows = "{"bed ".repeat(12)}. \"Oh.\" bed and lamp {"-".repeat(8)}. Sold lamp. Key. ,. lamp"
   text = "Lots: bed, lamp. bed pedal down. {rows} pedal up. Going"
   check_reading(text)
-  expect reader.read(svg_of(sale_of(text)))
+  expect pictures_of(text)
       .map(picture => "{picture.scene}:{"Ped.".repeat(picture.pedals.size)}")
       .join(" ")
     == ": : :Ped. :Ped. card: :Ped. :Ped. :Ped. gavel: card: key: :Ped. :Ped. : end:"
@@ -354,7 +343,7 @@ fn sides(lines: [Span]) -> List<F64?> {
 // Checks that no words run into each other or leave their frame. They have to be inside a card's
 // ornaments, or else on the floor.
 fn check_lettering(text: Str) {
-  for picture in reader.read(svg_of(sale_of(text))) {
+  for picture in pictures_of(text) {
     expect picture.spans.all(span => 0.0 < span.left and span.right < 400.0)
     expect picture.names.flat_map(sides).filter_map(side => side).is_sorted()
     match picture.scene {
@@ -426,7 +415,7 @@ test "any letter or sign that hasn't been measured has room, in a name, a card a
 test "a name of two words is large enough to read in a full frame, sold or not" {
   (name, least) = each(("grandfather_clock", 8.0), ("writing_desk", 11.0))
   row = "{name} ".repeat(8)
-  pictures = reader.read(svg_of(sale_of("Lots: {name}. {row}. Sold. Going")))
+  pictures = pictures_of("Lots: {name}. {row}. Sold. Going")
   full = pictures.filter(picture => picture.marks.size == 8)
   expect full.map(picture => picture.marks[0].is_pale) == [false, true]
   expect full.flat_map(picture => picture.spans).filter(span => span.size < least) == []
@@ -435,7 +424,7 @@ test "a name of two words is large enough to read in a full frame, sold or not" 
 // Eight letters of 1.5 would fit in 138 at size 11.5, but the sum of their widths isn't exact.
 test "a name keeps its size to the hundredth, where that depends on rounding" {
   name = "ω".repeat(8)
-  pictures = reader.read(svg_of(sale_of("Lots: {name}. {name}-- {name}----")))
+  pictures = pictures_of("Lots: {name}. {name}-- {name}----")
   expect pictures[1].spans.map(span => span.size) == [11.49, 15.0]
 }
 
@@ -470,7 +459,7 @@ test "any name is as large as one or two lines allow, and takes two only to be l
       )
       .max()
     else panic("the name has no words")
-  full = reader.read(svg_of(sale_of(text))).filter(picture => picture.names.size == 8)
+  full = pictures_of(text).filter(picture => picture.names.size == 8)
   expect full.size == 2
   for lines in full.flat_map(picture => picture.names) {
     expect lines.all(line => (100.0 * line.size).round() == at_best)
@@ -480,7 +469,7 @@ test "any name is as large as one or two lines allow, and takes two only to be l
 
 // The pictures that interrupt the tune.
 fn scenes_in(text: Str) -> List<Picture> {
-  reader.read(svg_of(sale_of(text))).filter(picture => picture.scene != "")
+  pictures_of(text).filter(picture => picture.scene != "")
 }
 
 const japanese =
@@ -614,19 +603,17 @@ test "the furniture is clear of the gavel and its block, however many lots there
 
 test "the headings, the cards, the key and the end say what's happening" {
   text = "Lots: bed. bed. Going. \"Any more?\" Sold. Gone to Ann. Key"
-  expect reader.read(svg_of(sale_of(text)))
-      .map(picture => "{picture.scene}: {picture.words.join(" ")}")
-    == [
-      ": The lots",
-      ": ",
-      ": Going…",
-      "card: “Any more?”",
-      "gavel: SOLD! The bed.",
-      "card: “Curious. I have one just like it.”",
-      "gavel: SOLD! The house itself, to Ann.",
-      "key: His own door key. It fits.",
-      "end: The End",
-    ]
+  expect pictures_of(text).map(picture => "{picture.scene}: {picture.words.join(" ")}") == [
+    ": The lots",
+    ": ",
+    ": Going…",
+    "card: “Any more?”",
+    "gavel: SOLD! The bed.",
+    "card: “Curious. I have one just like it.”",
+    "gavel: SOLD! The house itself, to Ann.",
+    "key: His own door key. It fits.",
+    "end: The End",
+  ]
 }
 
 test "every piece has its own shape, in ink and as a pale patch" {
