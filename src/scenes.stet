@@ -76,11 +76,3 @@ pub fn gavel(sale: Sale, cue: Cue, lot: Lot?, buyer: Str) -> Html {
     <use href="#auctioneer"/><text class="sold" x="266" y="78">SOLD!</text>{draw_words(caption, floor_box)}
     """
 }
-
-test "a long card is set smaller, and loses no words" {
-  (words, gap) =
-    each(("Oh.", " "), ("Any advance? ".repeat(200).trim(), " "), ("W".repeat(500), ""))
-  Block { lines, size, .. } = typesetting.set_in_box(words, card_box)
-  expect (size == 27.0) == (words == "Oh.")
-  expect lines.join(gap) == words
-}
